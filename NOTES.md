@@ -1,0 +1,16 @@
+# Notes
+
+## Open questions about the spec
+- **Does energy flow both ways along a link?** The spec doesn't say. It's taken to, since a panel can be back-fed and a line can flow backward. So an outlet valve needs a lock too, if there's a source beyond it.
+- **Which locks does a permit rely on?** Those at the nearest verified point in each direction from the equipment, when it's issued. Of two verified points in a row, the farther one can be released. If double isolation has to be enforced, this has to change.
+- **Does a vent cut a path?** It's taken to be an isolation point like a breaker or a valve. So a controller should report a bleed, which doesn't block its line, as a branch off the line and not as a step along it.
+- **Should a silent controller suspend permits?** It doesn't. Its last report stands, and no permit is issued until it answers.
+- **Can a suspended permit be resumed?** No. The planner asks for a new one, and closes the old one.
+
+## Rules that must always hold
+1. Nobody gets a permit unless every path from every energy source to the equipment crosses a point that's locked and tested dead.
+2. No lock comes off while an open permit relies on it, even a suspended permit.
+3. When a point is reported re-energized, it loses its verification, and every permit that relied on it is suspended.
+4. No permit stays active once energy is known to have a way round its locks, and a suspended permit never becomes active again.
+5. The check for cut paths agrees with a plain enumeration of the paths, on every graph.
+6. Nobody can forge a permit, or use one tracker's permit with another.
