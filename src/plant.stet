@@ -1,0 +1,102 @@
+// The graph of a plant, merged from what its controllers report.
+
+pub type Kind = source | breaker | valve | vent | equipment
+
+// A name means the same part in every controller's report. A breaker, a valve or a vent is
+// energized if energy is getting past it, and not if energy only reaches its supply side.
+pub data Part { name: Text, kind: Kind, is_energized: Bool }
+
+// Energy can flow along a link in either direction.
+pub data Link { from: Text, to: Text }
+
+// All that one controller knows. A link may end at a part that another controller describes.
+pub data Report { parts: List<Part>, links: List<Link> }
+
+pub type Plant {
+  pub readonly points: Set<Text> = Set(),
+  pub readonly equipment: Set<Text> = Set(),
+  pub readonly energized: Set<Text> = Set(),
+  pub readonly neighbors: Map<Text, Set<Text>> = Map(),
+}
+
+pub fn Plant.of(reports: [Report]) -> Plant {
+  claim result.reflects(reports)
+
+  parts = reports.flat_map(report => report.parts)
+  Plant {
+    points: names_where(parts, part => part.kind is :breaker | :valve | :vent),
+    equipment: names_where(parts, part => part.kind == :equipment),
+    energized: names_where(parts, part => part.kind == :source or part.is_energized),
+    neighbors: neighbors_along(reports.flat_map(report => report.links)),
+  }
+}
+
+fn names_where(parts: [Part], matches: pure fn(Part) -> Bool) -> Set<Text> {
+  claim every name: Text {
+    result.has(name) == any part in parts { part.name == name and matches(part) }
+  }
+
+  Set.of(parts.filter(matches).map(part => part.name))
+}
+
+fn neighbors_along(links: [Link]) -> Map<Text, Set<Text>> {
+  claim every from: Text, to: Text {
+    is_neighbor(result, from, to) == any link in links { link.joins(from, to) }
+  }
+
+  var neighbors = Map<Text, Set<Text>>()
+  for done, link in links {
+    invariant every from: Text, to: Text {
+      is_neighbor(neighbors, from, to) == any i in 0..done { links[i].joins(from, to) }
+    }
+
+    neighbors.get_or_insert(link.from, Set()).add(link.to)
+    neighbors.get_or_insert(link.to, Set()).add(link.from)
+  }
+
+  neighbors
+}
+
+spec fn is_neighbor(neighbors: Map<Text, Set<Text>>, from: Str, to: Str) -> Bool {
+  neighbors.get(from) is some(names) and names.has(to)
+}
+
+spec fn Link.joins(self, a: Str, b: Str) -> Bool {
+  (@from == a and @to == b) or (@from == b and @to == a)
+}
+
+pub fn Plant.is_linked(self, from: Str, to: Str) -> Bool {
+  @neighbors.get(from) is some(names) and names.has(to)
+}
+
+// Whether energy may come from this part. That's assumed of a part that no controller describes,
+// or that's described both as a point and as equipment, since nobody knows what it is.
+pub fn Plant.is_source(self, name: Str) -> Bool {
+  @energized.has(name) or @points.has(name) == @equipment.has(name)
+}
+
+// The plant has all that the reports say, and nothing else.
+pub spec fn Plant.reflects(self, reports: [Report]) -> Bool {
+  parts = reports.flat_map(report => report.parts)
+  links = reports.flat_map(report => report.links)
+  has_links = every from: Text, to: Text {
+    @is_linked(from, to) == any link in links { link.joins(from, to) }
+  }
+
+  has_points = every name: Text {
+    @points.has(name)
+      == any part in parts { part.name == name and part.kind is :breaker | :valve | :vent }
+  }
+
+  has_equipment = every name: Text {
+    @equipment.has(name) == any part in parts { part.name == name and part.kind == :equipment }
+  }
+
+  has_energy = every name: Text {
+    @energized.has(name) == any part in parts {
+      part.name == name and (part.kind == :source or part.is_energized)
+    }
+  }
+
+  has_links and has_points and has_equipment and has_energy
+}
