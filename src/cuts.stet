@@ -1,0 +1,159 @@
+// Decides whether a set of isolations cuts every path from every source to a piece of equipment.
+
+import ./plant { Plant }
+
+// `cut` has the nearest isolation in each direction from the equipment, and those alone cut every
+// path. `open` has a path that crosses no isolation, from its source to the equipment.
+pub type Finding = cut(Set<Text>) | open(List<Text>)
+
+// A part that the search has reached, and the position of the one that it came from.
+data Visit { name: Text, parent: Size }
+
+// Searches outward from the equipment, breadth first, and stops at each isolation.
+pub fn examine(plant: Plant, isolations: Set<Text>, equipment: Str) -> Finding {
+  claim (result is :cut(_)) == is_cut(plant, isolations, equipment)
+  claim if result is :cut(nearest) {
+    isolations.has_all(nearest) and is_cut(plant, nearest, equipment)
+  }
+
+  claim if result is :open(path) {
+    is_supply_path(plant, path, equipment) and not crosses(path, isolations)
+  }
+
+  var visits: List<Visit> = [Visit { name: equipment, parent: 0 }]
+  var seen = Set<Text>(), nearest = Set<Text>(), at: Size = 0
+  seen.add(equipment)
+  while at < visits.size {
+    invariant at <= visits.size and leads_back(plant, isolations, visits, equipment)
+    invariant seen.has(equipment) and isolations.has_all(nearest)
+    invariant every name in seen {
+      any visit in visits { visit.name == name }
+    }
+
+    invariant every i in 0..at { is_contained(plant, nearest, seen, visits[i].name) }
+
+    name = visits[at].name
+    if isolations.has(name) {
+      nearest.add(name)
+    } else if plant.is_source(name) {
+      return :open(path_back(plant, isolations, visits, equipment, at))
+    } else if plant.neighbors.get(name) is some(neighbors) {
+      spec earlier = visits
+      spec seen_before = seen
+      for neighbor in neighbors {
+        invariant earlier.is_prefix_of(visits) and seen.has_all(seen_before)
+        invariant leads_back(plant, isolations, visits, equipment)
+        invariant every other in seen {
+          any visit in visits { visit.name == other }
+        }
+
+        invariant every other in neighbors { _rest.has(other) or seen.has(other) }
+
+        if not seen.has(neighbor) {
+          seen.add(neighbor)
+          visits.push(Visit { name: neighbor, parent: at })
+        }
+      }
+    }
+
+    at += 1
+  }
+
+  proof contained_zone_is_cut(plant, nearest, seen, equipment)
+  :cut(nearest)
+}
+
+fn path_back(
+  plant: Plant,
+  isolations: Set<Text>,
+  visits: [Visit],
+  equipment: Str,
+  start: Size,
+) -> List<Text> {
+  proved require start < visits.size and leads_back(plant, isolations, visits, equipment)
+  proved require plant.is_source(visits[start].name) and not isolations.has(visits[start].name)
+  claim is_supply_path(plant, result, equipment) and not crosses(result, isolations)
+
+  var path: List<Text> = [visits[start].name], at = start
+  while at > 0 {
+    invariant at < visits.size
+      and is_supply_path(plant, path, visits[at].name)
+      and not crosses(path, isolations)
+    decreases at
+
+    at = visits[at].parent
+    path.push(visits[at].name)
+  }
+
+  path
+}
+
+// The rule itself. Every path from a source to the equipment crosses one of the isolations.
+pub spec fn is_cut(plant: Plant, isolations: Set<Text>, equipment: Str) -> Bool {
+  every path: List<Text> {
+    if is_supply_path(plant, path, equipment) { crosses(path, isolations) }
+  }
+}
+
+pub spec fn is_supply_path(plant: Plant, path: [Text], equipment: Str) -> Bool {
+  path.size > 0
+    and plant.is_source(path[0])
+    and path[path.size - 1] == equipment
+    and every i in 1..path.size { plant.is_linked(path[i], path[i - 1]) }
+}
+
+pub spec fn crosses(path: [Text], isolations: Set<Text>) -> Bool {
+  any name in path { isolations.has(name) }
+}
+
+// The visits form a tree that's rooted at the equipment, with isolations only at its leaves.
+spec fn leads_back(plant: Plant, isolations: Set<Text>, visits: [Visit], equipment: Str) -> Bool {
+  visits.size > 0 and visits[0].name == equipment and every i in 1..visits.size {
+    visits[i].parent < i
+      and plant.is_linked(visits[visits[i].parent].name, visits[i].name)
+      and not isolations.has(visits[visits[i].parent].name)
+  }
+}
+
+// This part is an isolation, or else it's no source and has no link that leaves the zone.
+spec fn is_contained(plant: Plant, isolations: Set<Text>, zone: Set<Text>, name: Str) -> Bool {
+  isolations.has(name)
+    or (not plant.is_source(name) and every other: Text {
+      if plant.is_linked(name, other) { zone.has(other) }
+    })
+}
+
+proof fn contained_zone_is_cut(
+  plant: Plant,
+  isolations: Set<Text>,
+  zone: Set<Text>,
+  equipment: Str,
+) {
+  require zone.has(equipment) and every name in zone { is_contained(plant, isolations, zone, name) }
+  claim is_cut(plant, isolations, equipment)
+
+  prove every path: List<Text> {
+    if is_supply_path(plant, path, equipment) { crosses(path, isolations) }
+  } by {
+    entering_crosses(plant, isolations, zone, path, path.size - 1)
+  }
+}
+
+// A path from a source can't be inside the zone at any step unless it crosses an isolation.
+proof fn entering_crosses(
+  plant: Plant,
+  isolations: Set<Text>,
+  zone: Set<Text>,
+  path: [Text],
+  step: Int,
+) {
+  require every name in zone { is_contained(plant, isolations, zone, name) }
+  require 0 <= step < path.size and zone.has(path[step])
+  require is_supply_path(plant, path, path[path.size - 1])
+  claim crosses(path, isolations)
+  decreases step
+
+  if step > 0 and not isolations.has(path[step]) {
+    entering_crosses(plant, isolations, zone, path, step - 1)
+  }
+}
