@@ -11,6 +11,7 @@ data Visit { name: Text, parent: Size }
 
 // Searches outward from the equipment, breadth first, and stops at each isolation.
 pub fn examine(plant: Plant, isolations: Set<Text>, equipment: Str) -> Finding {
+  claim terminates
   claim (result is :cut(_)) == is_cut(plant, isolations, equipment)
   claim if result is :cut(nearest) {
     isolations.has_all(nearest) and is_cut(plant, nearest, equipment)
@@ -23,7 +24,9 @@ pub fn examine(plant: Plant, isolations: Set<Text>, equipment: Str) -> Finding {
   var visits: List<Visit> = [Visit { name: equipment, parent: 0 }]
   var seen = Set<Text>(), nearest = Set<Text>(), at: Size = 0
   seen.add(equipment)
+  spec linked = plant.neighbors.values().flat_map(names => names.keys())
   while at < visits.size {
+    decreases visits.size - at + linked.count(name => not seen.has(name))
     invariant at <= visits.size and leads_back(plant, isolations, visits, equipment)
     invariant seen.has(equipment) and isolations.has_all(nearest)
     invariant every name in seen {
@@ -40,7 +43,10 @@ pub fn examine(plant: Plant, isolations: Set<Text>, equipment: Str) -> Finding {
     } else if plant.neighbors.get(name) is some(neighbors) {
       spec earlier = visits
       spec seen_before = seen
+      prove every other in neighbors { linked.has(other) }
       for neighbor in neighbors {
+        invariant visits.size + linked.count(other => not seen.has(other))
+          <= earlier.size + linked.count(other => not seen_before.has(other))
         invariant earlier.is_prefix_of(visits) and seen.has_all(seen_before)
         invariant leads_back(plant, isolations, visits, equipment)
         invariant every other in seen {
