@@ -69,6 +69,8 @@ pub fn Plant.is_linked(self, from: Str, to: Str) -> Bool {
   @neighbors.get(from) is some(names) and names.has(to)
 }
 
+pub fn Plant.is_point(self, name: Str) -> Bool { @points.has(name) and not @equipment.has(name) }
+
 // Whether energy may come from this part. That's assumed of a part that no controller describes,
 // or that's described both as a point and as equipment, since nobody knows what it is.
 pub fn Plant.is_source(self, name: Str) -> Bool {
