@@ -5,6 +5,10 @@ pub type Refusal =
   | no_such_lock(point: Text, tag: Text)
   | not_locked(Text)
   | still_energized(Text)
+  | not_equipment(Text)
+  | not_isolated(path: List<Text>)
+  | lock_in_use(point: Text, permit_numbers: List<Int>)
+  | permit_not_open
 
 Refusal is Shown {
   fn text(self) -> Text {
@@ -14,6 +18,11 @@ Refusal is Shown {
       :no_such_lock(point, tag) => "{point} has no lock tagged {tag}"
       :not_locked(point) => "{point} has to be locked before it's tested dead"
       :still_energized(point) => "{point} is reported as energized"
+      :not_equipment(name) => "{name} isn't reported as equipment"
+      :not_isolated(path) => "no verified isolation on the path {path.join(" - ")}"
+      :lock_in_use(point, numbers) =>
+        "{point} is held by open permits: {numbers.map(n => "{n}").join(", ")}"
+      :permit_not_open => "the permit is closed, or came from another tracker"
     }
   }
 }

@@ -1,5 +1,8 @@
-// The record of a plant's locks and tests, and the rules for changing it. It uses no ports.
+// The record of a plant's locks, tests and permits, and the rules for changing it. It uses no
+// ports.
 
+import ./cuts
+import ./permits { Entry }
 import ./plant { Plant }
 import ./refusals { Refusal }
 
@@ -7,7 +10,24 @@ pub type Register {
   pub readonly plant: Plant,
   pub readonly locks: Map<Text, Set<Text>> = Map(),  // The tags of the locks on each point.
   pub readonly verified: Set<Text> = Set(),
+  pub readonly entries: List<Entry> = [],  // The open permits, oldest first.
+  pub readonly last_number: Int = 0,
 }
+  // No energy can reach the equipment of an active permit.
+  claim every entry in @entries {
+    if entry.suspension is none { entry.is_protected(@plant, @verified) }
+  }
+
+  // Each point that an open permit relies on is locked, even if the permit is suspended.
+  claim every entry in @entries {
+    every point in entry.points { has_lock(@locks, point) }
+  }
+
+  // No number is used twice.
+  claim every i, entry in @entries {
+    entry.number <= @last_number and every j in 0..i { @entries[j].number < entry.number }
+  }
+
   // A verified point is locked, and nothing says that it has energy.
   claim every point in @verified {
     has_lock(@locks, point) and @plant.is_point(point) and not @plant.is_source(point)
@@ -17,6 +37,8 @@ pub fn Register.new(take plant: Plant) -> Register {
   claim identical(result.plant, old plant)
     and result.locks.is_empty()
     and result.verified.is_empty()
+
+  claim result.entries.is_empty()
 
   Register { plant }
 }
@@ -29,8 +51,11 @@ pub fn Register.observe(edit self, take plant: Plant) {
       == ((old @verified).has(point) and @plant.is_point(point) and not @plant.energized.has(point))
   }
 
+  claim permits.are_reviewed(old @entries, @entries, @plant, @verified)
+
   @verified.retain(point => plant.is_point(point) and not plant.is_source(point))
   @plant = plant
+  permits.suspend_unprotected(edit @entries, @plant, @verified)
 }
 
 pub fn Register.apply_lock(edit self, point: Str, tag: Str) fails Refusal {
@@ -67,7 +92,8 @@ pub fn Register.record_dead(edit self, point: Str) fails Refusal {
 
 // Once its last lock is off, anyone can operate a point, so its test no longer counts.
 pub fn Register.release_lock(edit self, point: Str, tag: Str) fails Refusal {
-  claim succeeds == (old self).is_locked_by(point, tag)
+  claim succeeds
+    == ((old self).is_locked_by(point, tag) and not @entries.any(entry => entry.points.has(point)))
   claim if fails { identical(self, old self) }
   claim identical(self, Register { ..old self, locks: @locks, verified: @verified })
   claim if succeeds {
@@ -81,8 +107,50 @@ pub fn Register.release_lock(edit self, point: Str, tag: Str) fails Refusal {
   }
 
   if not @is_locked_by(point, tag) { fail :no_such_lock(point, tag) }
+  holders = @entries.filter(entry => entry.points.has(point))
+  if not holders.is_empty() { fail :lock_in_use(point, holders.map(entry => entry.number)) }
+
   _ = @locks[point].swap_remove(tag)
   if not has_lock(@locks, point) { _ = @verified.swap_remove(point) }
+}
+
+// Returns the new permit's number.
+pub fn Register.issue(edit self, equipment: Str) -> Int fails Refusal {
+  claim succeeds == (@plant.equipment.has(equipment) and cuts.is_cut(@plant, @verified, equipment))
+  claim if fails { identical(self, old self) }
+  claim identical(self, Register { ..old self, entries: @entries, last_number: @last_number })
+  claim if succeeds {
+    result == @last_number
+      and result == old @last_number + 1
+      and @entries.last() is some(entry)
+      and identical(@entries, old @entries + [entry])
+      and entry.number == result
+      and entry.equipment == equipment
+      and entry.suspension is none
+  }
+
+  if not @plant.equipment.has(equipment) { fail :not_equipment(equipment) }
+  points = match cuts.examine(@plant, @verified, equipment) {
+    :cut(nearest) => nearest
+    :open(path) => fail :not_isolated(path)
+  }
+
+  @last_number += 1
+  @entries.push(Entry { number: @last_number, equipment, points })
+  @last_number
+}
+
+pub fn Register.close(edit self, number: Int) fails Refusal {
+  claim succeeds == (old @entries).any(entry => entry.number == number)
+  claim identical(self, Register { ..old self, entries: @entries })
+  claim identical(@entries, (old @entries).filter(entry => entry.number != number))
+
+  if @entry(number) is none { fail :permit_not_open }
+  @entries.retain(entry => entry.number != number)
+}
+
+pub fn Register.entry(self, number: Int) -> read Entry? {
+  @entries.first_where(entry => entry.number == number)
 }
 
 pub fn Register.is_locked_by(self, point: Str, tag: Str) -> Bool {

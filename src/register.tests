@@ -71,3 +71,67 @@ test "a point that was re-energized, or missing, keeps its lock and has to be te
   register.observe(Plant.of([station()]))
   expect register.verified.keys() == ["inlet"] and register.is_locked_by("feeder", "ana")
 }
+
+test "a permit needs every source cut, by points that are tested as well as locked" {
+  var register = isolated_at(["main"])
+  register.apply_lock("inlet", "ana")
+  expect register.issue("pump") fails :not_isolated(["tank", "inlet", "pump"])
+  register.record_dead("inlet")
+  expect register.issue("pump") == 1
+}
+
+test "a permit is only for equipment that's reported" {
+  var register = isolated_at(["main", "inlet"])
+  name = each("feeder", "misspelled")
+  expect register.issue(name) fails :not_equipment(name)
+}
+
+test "energy on the pump's side of the locks stops a permit" {
+  var register = isolated_at(["main", "inlet"])
+  register.observe(energized("feeder"))
+  expect register.issue("pump") fails :not_isolated(["feeder", "pump"])
+}
+
+test "a lock stays on until the last permit that relies on it is closed" {
+  var register = isolated_at(["main", "feeder", "inlet"])
+  first = register.issue("pump")
+  second = register.issue("pump")
+  register.release_lock("main", "ana")
+  expect register.release_lock("feeder", "ana") fails :lock_in_use("feeder", [1, 2])
+
+  register.close(first)
+  expect register.close(first) fails :permit_not_open
+  expect register.release_lock("feeder", "ana") fails :lock_in_use("feeder", [2])
+
+  register.close(second)
+  register.release_lock("feeder", "ana")
+}
+
+test "re-energizing a point suspends only the permits that rely on it, and for good" {
+  var register = isolated_at(["main", "inlet"])
+  on_main = register.issue("pump")
+  register.apply_lock("feeder", "bo")
+  register.record_dead("feeder")
+  on_feeder = register.issue("pump")
+
+  register.observe(energized("main"))
+  register.observe(Plant.of([station()]))
+  register.record_dead("main")
+  expect register.entry(on_main)?.suspension == :lost_verification("main")
+  expect register.entry(on_feeder) is some(entry) and entry.suspension is none
+  expect register.release_lock("main", "ana") fails :lock_in_use("main", [on_main])
+}
+
+test "a new link round a permit's points suspends it, even if it crosses another lock" {
+  var register = isolated_at(["main", "feeder", "inlet"])
+  number = register.issue("pump")
+  register.observe(Plant.of([station(), Report { parts: [], links: chain(["main", "pump"]) }]))
+  expect register.entry(number)?.suspension == :bypassed(["grid", "main", "pump"])
+}
+
+test "a permit is suspended if its equipment drops out of the reports" {
+  var register = isolated_at(["main", "inlet"])
+  number = register.issue("pump")
+  register.observe(without("pump"))
+  expect register.entry(number)?.suspension == :equipment_not_reported
+}

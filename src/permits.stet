@@ -1,0 +1,77 @@
+// What's recorded of an open permit, and the rule for when it has to be suspended.
+
+import ./cuts
+import ./plant { Plant }
+
+// `bypassed` holds a path from a source to the equipment that crosses none of the permit's points.
+pub type Suspension = lost_verification(Text) | bypassed(List<Text>) | equipment_not_reported
+
+Suspension is Shown {
+  fn text(self) -> Text {
+    match self {
+      :lost_verification(point) => "{point} has lost its verification"
+      :bypassed(path) => "energy can get round the locks by {path.join(" - ")}"
+      :equipment_not_reported => "the equipment is no longer reported"
+    }
+  }
+}
+
+pub data Entry {
+  number: Int,
+  equipment: Text,
+  points: Set<Text>,  // The isolation points that the permit relies on.
+  suspension: Suspension? = none,
+}
+
+// The equipment is safe to work on, going by this permit's own points.
+pub spec fn Entry.is_protected(self, plant: Plant, verified: Set<Text>) -> Bool {
+  plant.equipment.has(@equipment)
+    and verified.has_all(@points)
+    and cuts.is_cut(plant, @points, @equipment)
+}
+
+// Other permits' points don't count here, since their locks can come off while this one is open.
+internal fn Entry.hazard(self, plant: Plant, verified: Set<Text>) -> Suspension? {
+  claim (result is none) == @is_protected(plant, verified)
+
+  for point in @points {
+    if not verified.has(point) { return :lost_verification(point) }
+  }
+
+  if not plant.equipment.has(@equipment) { return :equipment_not_reported }
+  match cuts.examine(plant, @points, @equipment) {
+    :cut(_) => none
+    :open(path) => :bypassed(path)
+  }
+}
+
+internal fn suspend_unprotected(edit entries: List<Entry>, plant: Plant, verified: Set<Text>) {
+  claim are_reviewed(old entries, entries, plant, verified)
+
+  for at in 0..entries.size {
+    invariant entries.size == old entries.size
+    invariant every i in 0..at { is_reviewed((old entries)[i], entries[i], plant, verified) }
+    invariant every i in at..entries.size { identical(entries[i], (old entries)[i]) }
+
+    if entries[at].suspension is none {
+      entries[at].suspension = entries[at].hazard(plant, verified)
+    }
+  }
+}
+
+// The same permits are open, and the only ones that are still active are those that are protected.
+pub spec fn are_reviewed(
+  before: [Entry],
+  after: [Entry],
+  plant: Plant,
+  verified: Set<Text>,
+) -> Bool {
+  after.size == before.size
+    and every i in 0..after.size { is_reviewed(before[i], after[i], plant, verified) }
+}
+
+spec fn is_reviewed(before: Entry, after: Entry, plant: Plant, verified: Set<Text>) -> Bool {
+  identical(after, Entry { ..before, suspension: after.suspension })
+    and (after.suspension is none)
+      == (before.suspension is none and before.is_protected(plant, verified))
+}
