@@ -1,4 +1,4 @@
-// The graph of a plant, merged from what its controllers report.
+// The graph of a plant, merged from what its controllers report and what its staff have found.
 
 pub type Kind = source | breaker | valve | vent | equipment
 
@@ -17,10 +17,13 @@ pub type Plant {
   pub readonly equipment: Set<Text> = Set(),
   pub readonly energized: Set<Text> = Set(),
   pub readonly neighbors: Map<Text, Set<Text>> = Map(),
+
+  // The points whose latest test found energy, whatever their controllers say.
+  pub found_live: Set<Text> = Set(),
 }
 
-pub fn Plant.of(reports: [Report]) -> Plant {
-  claim result.reflects(reports)
+pub fn Plant.of(reports: [Report], take found_live: Set<Text> = Set()) -> Plant {
+  claim result.reflects(reports) and identical(result.found_live, old found_live)
 
   parts = reports.flat_map(report => report.parts)
   Plant {
@@ -28,6 +31,7 @@ pub fn Plant.of(reports: [Report]) -> Plant {
     equipment: names_where(parts, part => part.kind == :equipment),
     energized: names_where(parts, part => part.kind == :source or part.is_energized),
     neighbors: neighbors_along(reports.flat_map(report => report.links)),
+    found_live,
   }
 }
 
@@ -74,7 +78,7 @@ pub fn Plant.is_point(self, name: Str) -> Bool { @points.has(name) and not @equi
 // Whether energy may come from this part. That's assumed of a part that no controller describes,
 // or that's described both as a point and as equipment, since nobody knows what it is.
 pub fn Plant.is_source(self, name: Str) -> Bool {
-  @energized.has(name) or @points.has(name) == @equipment.has(name)
+  @energized.has(name) or @found_live.has(name) or @points.has(name) == @equipment.has(name)
 }
 
 // The plant has all that the reports say, and nothing else.
@@ -101,4 +105,11 @@ pub spec fn Plant.reflects(self, reports: [Report]) -> Bool {
   }
 
   has_links and has_points and has_equipment and has_energy
+}
+
+// The plant is as it was before, apart from the result of a test at this point.
+pub spec fn Plant.records_test(self, before: Plant, point: Str, is_live: Bool) -> Bool {
+  identical(self, Plant { ..before, found_live: @found_live }) and every name: Text {
+    @found_live.has(name) == if name == point { is_live } else { before.found_live.has(name) }
+  }
 }

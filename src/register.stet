@@ -3,7 +3,7 @@
 
 import ./cuts
 import ./permits { Entry }
-import ./plant { Plant }
+import ./plant { Plant, Report }
 import ./refusals { Refusal }
 
 pub type Register {
@@ -33,19 +33,17 @@ pub type Register {
     has_lock(@locks, point) and @plant.is_point(point) and not @plant.is_source(point)
   }
 
-pub fn Register.new(take plant: Plant) -> Register {
-  claim identical(result.plant, old plant)
-    and result.locks.is_empty()
-    and result.verified.is_empty()
+pub fn Register.new(reports: [Report]) -> Register {
+  claim result.plant.reflects(reports) and result.plant.found_live.is_empty()
+  claim result.locks.is_empty() and result.verified.is_empty() and result.entries.is_empty()
 
-  claim result.entries.is_empty()
-
-  Register { plant }
+  Register { plant: Plant.of(reports) }
 }
 
-// Takes in the plant as it's now reported.
-pub fn Register.observe(edit self, take plant: Plant) {
-  claim identical(@plant, old plant) and identical(@locks, old @locks)
+// Takes in the latest report of every controller.
+pub fn Register.observe(edit self, reports: [Report]) {
+  claim @plant.reflects(reports) and identical(@plant.found_live, old @plant.found_live)
+  claim identical(@locks, old @locks) and @last_number == old @last_number
   claim every point: Text {
     @verified.has(point)
       == ((old @verified).has(point) and @plant.is_point(point) and not @plant.energized.has(point))
@@ -53,6 +51,7 @@ pub fn Register.observe(edit self, take plant: Plant) {
 
   claim permits.are_reviewed(old @entries, @entries, @plant, @verified)
 
+  plant = Plant.of(reports, @plant.found_live)
   @verified.retain(point => plant.is_point(point) and not plant.is_source(point))
   @plant = plant
   permits.suspend_unprotected(edit @entries, @plant, @verified)
@@ -77,7 +76,8 @@ pub fn Register.record_dead(edit self, point: Str) fails Refusal {
   claim succeeds
     == (@plant.is_point(point) and has_lock(@locks, point) and not @plant.energized.has(point))
   claim if fails { identical(self, old self) }
-  claim identical(self, Register { ..old self, verified: @verified })
+  claim identical(self, Register { ..old self, plant: @plant, verified: @verified })
+  claim if succeeds { @plant.records_test(old @plant, point, false) }
   claim if succeeds {
     every name: Text {
       @verified.has(name) == ((old @verified).has(name) or name == point)
@@ -87,7 +87,30 @@ pub fn Register.record_dead(edit self, point: Str) fails Refusal {
   if not @plant.is_point(point) { fail :not_a_point(point) }
   if not has_lock(@locks, point) { fail :not_locked(point) }
   if @plant.energized.has(point) { fail :still_energized(point) }
+  _ = @plant.found_live.swap_remove(point)
   @verified.add(point)
+}
+
+// The point needn't be locked, and counts as a source until it's tested dead.
+pub fn Register.record_live(edit self, point: Str) fails Refusal {
+  claim succeeds == @plant.is_point(point)
+  claim if fails { identical(self, old self) }
+  claim identical(@locks, old @locks) and @last_number == old @last_number
+  claim if succeeds { @plant.records_test(old @plant, point, true) }
+  claim if succeeds {
+    permits.are_reviewed(old @entries, @entries, @plant, @verified)
+  }
+
+  claim if succeeds {
+    every name: Text {
+      @verified.has(name) == ((old @verified).has(name) and name != point)
+    }
+  }
+
+  if not @plant.is_point(point) { fail :not_a_point(point) }
+  _ = @verified.swap_remove(point)
+  @plant.found_live.add(point)
+  permits.suspend_unprotected(edit @entries, @plant, @verified)
 }
 
 // Once its last lock is off, anyone can operate a point, so its test no longer counts.

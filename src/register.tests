@@ -1,4 +1,4 @@
-import ./plant { Report, chain, dead }
+import ./plant { chain, dead }
 
 // A pump with a supply of power, through two breakers in a row, and a supply of water.
 fn station() -> Report {
@@ -15,21 +15,21 @@ fn station() -> Report {
   }
 }
 
-fn energized(name: Str) -> Plant {
+fn energized(name: Str) -> List<Report> {
   var report = station()
   for edit part in report.parts { part.is_energized = part.name == name }
-  Plant.of([report])
+  [report]
 }
 
-fn without(name: Str) -> Plant {
+fn without(name: Str) -> List<Report> {
   var report = station()
   report.parts.retain(part => part.name != name)
   report.links.retain(link => link.from != name and link.to != name)
-  Plant.of([report])
+  [report]
 }
 
 fn isolated_at(points: [Str]) -> Register {
-  var register = Register(Plant.of([station()]))
+  var register = Register([station()])
   for point in points {
     register.apply_lock(point, "ana")
     register.record_dead(point)
@@ -68,7 +68,7 @@ test "a point stays verified until its last lock comes off" {
 test "a point that was re-energized, or missing, keeps its lock and has to be tested again" {
   var register = isolated_at(["feeder", "inlet"])
   register.observe(each(energized("feeder"), without("feeder")))
-  register.observe(Plant.of([station()]))
+  register.observe([station()])
   expect register.verified.keys() == ["inlet"] and register.is_locked_by("feeder", "ana")
 }
 
@@ -115,7 +115,7 @@ test "re-energizing a point suspends only the permits that rely on it, and for g
   on_feeder = register.issue("pump")
 
   register.observe(energized("main"))
-  register.observe(Plant.of([station()]))
+  register.observe([station()])
   register.record_dead("main")
   expect register.entry(on_main)?.suspension == :lost_verification("main")
   expect register.entry(on_feeder) is some(entry) and entry.suspension is none
@@ -125,7 +125,7 @@ test "re-energizing a point suspends only the permits that rely on it, and for g
 test "a new link round a permit's points suspends it, even if it crosses another lock" {
   var register = isolated_at(["main", "feeder", "inlet"])
   number = register.issue("pump")
-  register.observe(Plant.of([station(), Report { parts: [], links: chain(["main", "pump"]) }]))
+  register.observe([station(), Report { parts: [], links: chain(["main", "pump"]) }])
   expect register.entry(number)?.suspension == :bypassed(["grid", "main", "pump"])
 }
 
@@ -134,4 +134,29 @@ test "a permit is suspended if its equipment drops out of the reports" {
   number = register.issue("pump")
   register.observe(without("pump"))
   expect register.entry(number)?.suspension == :equipment_not_reported
+}
+
+test "a live test suspends the permits that rely on that point, or that it's inside" {
+  var register = isolated_at(["main", "inlet"])
+  number = register.issue("pump")
+  (point, reason) = each(
+    ("main", permits.Suspension.lost_verification("main")),
+    ("feeder", permits.Suspension.bypassed(["feeder", "pump"])),
+  )
+
+  register.record_live(point)
+  expect register.entry(number)?.suspension == reason
+}
+
+test "only a dead test clears a live one" {
+  var register = isolated_at(["main", "feeder", "inlet"])
+  expect register.record_live("misspelled") fails :not_a_point("misspelled")
+  register.record_live("feeder")
+  register.release_lock("feeder", "ana")
+  register.observe([station()])
+  expect register.issue("pump") fails :not_isolated(["feeder", "pump"])
+
+  register.apply_lock("feeder", "ana")
+  register.record_dead("feeder")
+  expect register.issue("pump") succeeds
 }
