@@ -1,5 +1,6 @@
 // Why a request was refused. Each case that holds one name holds that of the part.
 pub type Refusal =
+  | no_answer(controllers: List<Text>)
   | not_a_point(Text)
   | tag_in_use(point: Text, tag: Text)
   | no_such_lock(point: Text, tag: Text)
@@ -13,6 +14,7 @@ pub type Refusal =
 Refusal is Shown {
   fn text(self) -> Text {
     match self {
+      :no_answer(controllers) => "no answer from {controllers.join(", ")}"
       :not_a_point(name) => "{name} isn't reported as an isolation point"
       :tag_in_use(point, tag) => "{point} already has a lock tagged {tag}"
       :no_such_lock(point, tag) => "{point} has no lock tagged {tag}"

@@ -1,0 +1,126 @@
+// Scripted controllers, for the tests of programs that use this package.
+
+// `energize` and `de_energize` name a part, and the rest name a controller. A change affects only
+// what it names, so energy doesn't spread along the links.
+pub type Change =
+  | energize(Text)
+  | de_energize(Text)
+  | add_link(controller: Text, link: Link)
+  | set_report(controller: Text, report: Report)
+  | go_offline(Text)
+  | come_online(Text)
+
+pub shared type ScriptedControllers {
+  reports: Map<Text, Report>,
+  offline: Set<Text> = Set(),
+  script: List<(MonotonicTime, Change)> = [],  // In order of time.
+}
+
+// Takes each controller's name and its first report. Any other controller is offline.
+pub fn ScriptedControllers.new(reports: [(Text, Report)]) -> ScriptedControllers {
+  ScriptedControllers { reports: Map.of_pairs(copy reports) }
+}
+
+// Makes a change now. It panics if the part or the controller doesn't exist, since a test with a
+// misspelled name could pass without testing anything.
+pub fn ScriptedControllers.apply(edit self, take change: Change) {
+  @apply_after(0s, change)
+  @catch_up()
+}
+
+// Makes a change later by the test's clock, even if the code under test is running then.
+pub fn ScriptedControllers.apply_after(edit self, delay: Duration, take change: Change) {
+  @script.push((Clock.monotonic() + delay, change))
+  @script.sort_with((a, b) => a.0 < b.0)
+}
+
+pub ScriptedControllers is Controllers {
+  fn read(edit self, controller: Str) -> Controllers.read {
+    @catch_up()
+    if @offline.has(controller) { return :offline }
+    if @reports.get(controller) is some(report) { :report(report) } else { :offline }
+  }
+}
+
+fn ScriptedControllers.catch_up(edit self) {
+  while @script.first() is some((due, _)) and due <= Clock.monotonic() {
+    (_, change) = @script.remove(0)
+    match change {
+      :energize(name) => @set_energized(name, true)
+      :de_energize(name) => @set_energized(name, false)
+      :add_link(controller, link) => {
+        @require_known(controller)
+        @reports[controller].links.push(link)
+      }
+      :set_report(controller, report) => {
+        @require_known(controller)
+        @reports[controller] = report
+      }
+      :go_offline(controller) => {
+        @require_known(controller)
+        @offline.add(controller)
+      }
+      :come_online(controller) => {
+        @require_known(controller)
+        _ = @offline.swap_remove(controller)
+      }
+    }
+  }
+}
+
+fn ScriptedControllers.set_energized(edit self, name: Str, is_energized: Bool) {
+  var is_found = false
+  for _, edit report in @reports {
+    for edit part in report.parts {
+      if part.name == name {
+        part.is_energized = is_energized
+        is_found = true
+      }
+    }
+  }
+
+  if not is_found { panic("the script names a part that no controller reports") }
+}
+
+fn ScriptedControllers.require_known(self, controller: Str) {
+  if not @reports.has(controller) { panic("the script names a controller that doesn't exist") }
+}
+
+// A small plant, with nothing reported as energized but its sources.
+//
+//   "power":  grid - main - feeder - pump
+//   "water":  tank - inlet - pump - bleed
+pub fn pump_station() -> ScriptedControllers {
+  power = Report {
+    parts: [
+      sample_part("grid", :source),
+      sample_part("main", :breaker),
+      sample_part("feeder", :breaker),
+    ],
+    links: [
+      Link { from: "grid", to: "main" },
+      Link { from: "main", to: "feeder" },
+      Link { from: "feeder", to: "pump" },
+    ],
+  }
+
+  water = Report {
+    parts: [
+      sample_part("tank", :source),
+      sample_part("inlet", :valve),
+      sample_part("pump", :equipment),
+      sample_part("bleed", :vent),
+    ],
+    links: [
+      Link { from: "tank", to: "inlet" },
+      Link { from: "inlet", to: "pump" },
+      Link { from: "pump", to: "bleed" },
+    ],
+  }
+
+  ScriptedControllers.new([("power", power), ("water", water)])
+}
+
+fn sample_part(name: Str, kind: Kind) -> Part { Part { name, kind, is_energized: kind == :source } }
+
+with Controllers = replaceable(pump_station())
