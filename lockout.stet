@@ -2,6 +2,9 @@
 
 pub module
 
+import uuid { Uuid }
+import ./src/cuts
+import ./src/permits
 import ./src/plant
 import ./src/refusals
 import ./src/register { Register }
@@ -11,6 +14,15 @@ pub type Part = plant.Part
 pub type Link = plant.Link
 pub type Report = plant.Report
 pub type Refusal = refusals.Refusal
+pub type Entry = permits.Entry
+pub type Suspension = permits.Suspension
+
+// Only a tracker can make a permit. Holding one shows that it was issued, and not that it's still
+// good, so ask `is_active` before work starts.
+pub type Permit = Issued<Serial>
+
+pub sealed Issued
+pub type Serial { tracker_id: Uuid, number: Int }
 
 // The program that uses this package provides these. A tracker only knows what it's told here, so
 // if a point was energized for a moment between two reads, the second should report it energized.
@@ -20,6 +32,7 @@ pub port Controllers {
 
 // It's unique because a copy could release a lock that the original's permits rely on.
 pub unique type Tracker {
+  id: Uuid,
   controllers: List<Text>,
   reports: List<Report>,  // The latest from each controller, in the same order.
   register: Register,
@@ -27,9 +40,10 @@ pub unique type Tracker {
   claim @reports.size == @controllers.size and @register.plant.reflects(@reports)
 
 // Reads the controllers, which between them have to describe the whole plant.
-pub fn Tracker.new(controllers: [Str]) -> Tracker fails Refusal uses Controllers {
+pub fn Tracker.new(controllers: [Str]) -> Tracker fails Refusal uses Controllers, Random {
   reports = List.filled(controllers.size, Report { parts: [], links: [] })
   var tracker = Tracker {
+    id: uuid.v4(Random.bytes(16)),
     controllers: controllers.map(name => Text(name)),
     register: Register(reports),
     reports,
@@ -48,7 +62,21 @@ pub fn Tracker.refresh(edit self) fails Refusal uses Controllers {
   }
 
   claim succeeds == every call in Controllers.read.calls { call.result is :report(_) }
-  claim @controllers == old @controllers
+  claim @controllers == old @controllers and @id == old @id
+  claim identical(@register.locks, old @register.locks)
+  claim every point: Text {
+    @is_verified(point)
+      == ((old self).is_verified(point)
+        and @register.plant.is_point(point)
+        and not @register.plant.energized.has(point))
+  }
+
+  claim permits.are_reviewed(
+    old @register.entries,
+    @register.entries,
+    @register.plant,
+    @register.verified,
+  )
 
   var silent = List<Text>()
   for at, controller in @controllers {
@@ -80,8 +108,64 @@ pub fn Tracker.record_dead(edit self, point: Str) fails Refusal uses Controllers
 // Records that a test found energy at a point. It takes effect at once, with no wait for a reading.
 pub fn Tracker.record_live(edit self, point: Str) fails Refusal { @register.record_live(point) }
 
+// Reads every controller, and issues a permit if verified points cut every path to the equipment.
+pub fn Tracker.issue(edit self, equipment: Str) -> Permit fails Refusal uses Controllers {
+  claim Controllers.read.calls.map(call => call.args.controller) == @controllers
+  claim if succeeds {
+    every i, call in Controllers.read.calls {
+      call.result is :report(report) and @reports[i] == report
+    }
+  }
+
+  claim succeeds
+    == ((every call in Controllers.read.calls { call.result is :report(_) })
+      and @register.plant.equipment.has(equipment)
+      and cuts.is_cut(@register.plant, @register.verified, equipment))
+  claim if succeeds {
+    @is_active(result) and @entry(result)?.equipment == equipment
+  }
+
+  @refresh()
+  @permit(@register.issue(equipment))
+}
+
+// Ends a permit, whether it's active or suspended, so that it no longer holds its locks.
+pub fn Tracker.close(edit self, permit: Permit) fails Refusal {
+  claim succeeds == ((old self).entry(permit) is not none)
+  claim @entry(permit) is none
+
+  @register.close(@number_of(permit) else fail :permit_not_open)
+}
+
+// Whether work may go on, as of the latest reading. Call `refresh` to take another.
+pub fn Tracker.is_active(self, permit: Permit) -> Bool {
+  claim if result {
+    @entry(permit) is some(entry)
+      and permits.is_protected(entry, @register.plant, @register.verified)
+  }
+
+  @entry(permit) is some(entry) and entry.suspension is none
+}
+
+// Returns none if the permit is closed, or came from another tracker.
+pub fn Tracker.entry(self, permit: Permit) -> read Entry? {
+  @register.entry(try @number_of(permit))
+}
+
+// The permits that are active or suspended, oldest first.
+pub fn Tracker.open_permits(self) -> List<Permit> {
+  @register.entries.map(entry => @permit(entry.number))
+}
+
 pub fn Tracker.is_verified(self, point: Str) -> Bool { @register.verified.has(point) }
 
 pub fn Tracker.lock_tags(self, point: Str) -> List<Text> {
   if @register.locks.get(point) is some(tags) { tags.keys() } else { [] }
+}
+
+fn Tracker.permit(self, number: Int) -> Permit { Issued(Serial { tracker_id: @id, number }) }
+
+fn Tracker.number_of(self, permit: Permit) -> Int? {
+  serial = reveal permit
+  if serial.tracker_id == @id { serial.number } else { none }
 }

@@ -24,15 +24,15 @@ pub data Entry {
 }
 
 // The equipment is safe to work on, going by this permit's own points.
-pub spec fn Entry.is_protected(self, plant: Plant, verified: Set<Text>) -> Bool {
-  plant.equipment.has(@equipment)
-    and verified.has_all(@points)
-    and cuts.is_cut(plant, @points, @equipment)
+pub spec fn is_protected(entry: Entry, plant: Plant, verified: Set<Text>) -> Bool {
+  plant.equipment.has(entry.equipment)
+    and verified.has_all(entry.points)
+    and cuts.is_cut(plant, entry.points, entry.equipment)
 }
 
 // Other permits' points don't count here, since their locks can come off while this one is open.
 internal fn Entry.hazard(self, plant: Plant, verified: Set<Text>) -> Suspension? {
-  claim (result is none) == @is_protected(plant, verified)
+  claim (result is none) == is_protected(self, plant, verified)
 
   for point in @points {
     if not verified.has(point) { return :lost_verification(point) }
@@ -73,5 +73,5 @@ pub spec fn are_reviewed(
 spec fn is_reviewed(before: Entry, after: Entry, plant: Plant, verified: Set<Text>) -> Bool {
   identical(after, Entry { ..before, suspension: after.suspension })
     and (after.suspension is none)
-      == (before.suspension is none and before.is_protected(plant, verified))
+      == (before.suspension is none and is_protected(before, plant, verified))
 }

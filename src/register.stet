@@ -15,7 +15,7 @@ pub type Register {
 }
   // No energy can reach the equipment of an active permit.
   claim every entry in @entries {
-    if entry.suspension is none { entry.is_protected(@plant, @verified) }
+    if entry.suspension is none { permits.is_protected(entry, @plant, @verified) }
   }
 
   // Each point that an open permit relies on is locked, even if the permit is suspended.

@@ -1,6 +1,6 @@
 // These see the package, and its fakes, as its users do.
 
-import lockout { Controllers, Report, Tracker }
+import lockout { Controllers, Link, Report, Tracker }
 import tasks
 
 with lockout
@@ -59,4 +59,53 @@ test "scripted changes happen at their times, in whatever order they were given"
     expect tracker.is_verified("inlet") == is_inlet_verified
     _ = tasks.sleep(10m)
   }
+}
+
+test "a permit holds its locks from when it's issued until it's closed" {
+  var tracker = isolated_at(["feeder", "inlet", "bleed"])
+  permit = tracker.issue("pump")
+  expect tracker.is_active(permit)
+  point = each("feeder", "inlet", "bleed")
+  expect tracker.release_lock(point, "ana") fails :lock_in_use(point, [1])
+
+  tracker.close(permit)
+  tracker.release_lock(point, "ana")
+  expect not tracker.is_active(permit) and tracker.open_permits().is_empty()
+}
+
+test "a permit is never issued on an old reading" {
+  var tracker = isolated_at(["feeder", "inlet"])
+  Controllers.apply(:add_link("water", Link { from: "tank", to: "pump" }))
+  expect tracker.issue("pump") fails :not_isolated(["tank", "pump"])
+}
+
+test "a silent controller stops new permits, and leaves the others active" {
+  var tracker = isolated_at(["feeder", "inlet"])
+  permit = tracker.issue("pump")
+  Controllers.apply(:go_offline("water"))
+  expect tracker.issue("pump") fails :no_answer(["water"])
+  expect tracker.is_active(permit) and tracker.open_permits().size == 1
+}
+
+test "a suspended permit is replaced by a new one, after a new test" {
+  var tracker = isolated_at(["feeder", "inlet"])
+  first = tracker.issue("pump")
+  Controllers.apply(:energize("inlet"))
+  tracker.refresh()
+  expect tracker.entry(first)?.suspension == :lost_verification("inlet")
+
+  Controllers.apply(:de_energize("inlet"))
+  expect tracker.issue("pump") fails :not_isolated(["tank", "inlet", "pump"])
+  tracker.record_dead("inlet")
+  expect tracker.issue("pump") succeeds
+  expect tracker.open_permits().map(permit => tracker.is_active(permit)) == [false, true]
+}
+
+test "one tracker's permit means nothing to another, even with the same number" {
+  var here = isolated_at(["feeder", "inlet"]), there = isolated_at(["feeder", "inlet"])
+  ours = here.issue("pump")
+  theirs = there.issue("pump")
+  expect not here.is_active(theirs) and here.entry(theirs) is none
+  expect here.close(theirs) fails :permit_not_open
+  expect here.is_active(ours)
 }
