@@ -2,6 +2,9 @@
 
 pub module
 
+// A panic would lose the record of every lock and permit.
+must only panic explicitly
+
 import uuid { Uuid }
 import ./src/cuts
 import ./src/permits

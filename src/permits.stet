@@ -75,3 +75,8 @@ spec fn is_reviewed(before: Entry, after: Entry, plant: Plant, verified: Set<Tex
     and (after.suspension is none)
       == (before.suspension is none and is_protected(before, plant, verified))
 }
+
+pub spec fn may_become(before: Entry, after: Entry) -> Bool {
+  identical(after, Entry { ..before, suspension: after.suspension })
+    and (before.suspension is none or after.suspension is not none)
+}

@@ -33,6 +33,14 @@ pub type Register {
     has_lock(@locks, point) and @plant.is_point(point) and not @plant.is_source(point)
   }
 
+  // A permit's equipment and points never change, and one that's suspended or closed stays so.
+  claim every method {
+    @last_number >= old @last_number and every entry in @entries {
+      entry.number > old @last_number
+        or any before in old @entries { permits.may_become(before, entry) }
+    }
+  }
+
 pub fn Register.new(reports: [Report]) -> Register {
   claim result.plant.reflects(reports) and result.plant.found_live.is_empty()
   claim result.locks.is_empty() and result.verified.is_empty() and result.entries.is_empty()
