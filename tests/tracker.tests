@@ -1,6 +1,7 @@
 // These see the package, and its fakes, as its users do.
 
 import lockout { Controllers, Link, Report, Tracker }
+import sim
 import tasks
 
 with lockout
@@ -108,4 +109,16 @@ test "one tracker's permit means nothing to another, even with the same number" 
   expect not here.is_active(theirs) and here.entry(theirs) is none
   expect here.close(theirs) fails :permit_not_open
   expect here.is_active(ours)
+}
+
+test "whatever calls are lost or late, a re-energized point gets no permit" {
+  var tracker = isolated_at(["feeder", "inlet"])
+  permit = tracker.issue("pump")
+  Controllers.apply(:energize("inlet"))
+  simulate(() => {
+    expect tracker.issue("pump") fails :no_answer(_) | :not_isolated(["inlet", "pump"])
+  })
+
+  tracker.refresh()
+  expect not tracker.is_active(permit) and tracker.open_permits().size == 1
 }

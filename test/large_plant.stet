@@ -1,0 +1,56 @@
+// Runs a built tracker on a plant of 200,000 parts: a line of 100,000 pieces of equipment behind
+// one valve, and 50,000 pumps that each have a breaker on one grid.
+
+import lockout { Controllers, Kind, Link, Part, Report, Tracker }
+
+const line_length = 100_000
+const pump_count = 50_000
+
+type Site { report: Report }
+
+Site is Controllers {
+  fn read(self, _controller: Str) -> Controllers.read { :report(@report) }
+}
+
+fn attach(edit report: Report, name: Str, kind: Kind, supply: Str) {
+  report.parts.push(Part { name, kind, is_energized: false })
+  report.links.push(Link { from: supply, to: name })
+}
+
+fn large_report() -> Report {
+  var report = Report {
+    parts: [Part { name: "grid", kind: :source, is_energized: true }],
+    links: [],
+  }
+
+  for n in 0..pump_count {
+    attach(edit report, "breaker {n}", :breaker, "grid")
+    attach(edit report, "pump {n}", :equipment, "breaker {n}")
+  }
+
+  attach(edit report, "line 0", :valve, "grid")
+  for n in 1..=line_length { attach(edit report, "line {n}", :equipment, "line {n - 1}") }
+  report
+}
+
+fn main() {
+  var site = Site { report: large_report() }
+  var tracker = with Controllers = site { Tracker(["site"]) }
+  with Controllers = site {
+    var path_size = 0
+    { _ = tracker.issue("line {line_length}") } catch :not_isolated(path) { path_size = path.size }
+    if path_size != line_length + 2 { panic("the refusal should name the whole line") }
+
+    for (point, equipment) in [("line 0", "line {line_length}"), ("breaker 0", "pump 0")] {
+      tracker.apply_lock(point, "ana")
+      tracker.record_dead(point)
+      _ = tracker.issue(equipment)
+    }
+  }
+
+  site.report.links.push(Link { from: "pump 1", to: "line 1" })
+  with Controllers = site { tracker.refresh() }
+  if tracker.open_permits().map(permit => tracker.is_active(permit)) != [false, true] {
+    panic("only the line's permit should be suspended")
+  }
+}
