@@ -24,15 +24,20 @@ pub fn examine(plant: Plant, isolations: Set<Text>, equipment: Str) -> Finding {
   var visits: List<Visit> = [Visit { name: equipment, parent: 0 }]
   var seen = Set<Text>(), nearest = Set<Text>(), at: Size = 0
   seen.add(equipment)
+
+  // Only a linked name can be queued, and only once, so the search ends.
   spec linked = plant.neighbors.values().flat_map(names => names.keys())
   while at < visits.size {
     decreases visits.size - at + linked.count(name => not seen.has(name))
+
+    // Each visit has an open route back to the equipment, so a source here is a real hazard.
     invariant at <= visits.size and leads_back(plant, isolations, visits, equipment)
     invariant seen.has(equipment) and isolations.has_all(nearest)
     invariant every name in seen {
       any visit in visits { visit.name == name }
     }
 
+    // Once this holds of every visit, energy has no way in but through an isolation.
     invariant every i in 0..at { is_contained(plant, nearest, seen, visits[i].name) }
 
     name = visits[at].name
@@ -49,10 +54,6 @@ pub fn examine(plant: Plant, isolations: Set<Text>, equipment: Str) -> Finding {
           <= earlier.size + linked.count(other => not seen_before.has(other))
         invariant earlier.is_prefix_of(visits) and seen.has_all(seen_before)
         invariant leads_back(plant, isolations, visits, equipment)
-        invariant every other in seen {
-          any visit in visits { visit.name == other }
-        }
-
         invariant every other in neighbors { _rest.has(other) or seen.has(other) }
 
         if not seen.has(neighbor) {

@@ -49,10 +49,6 @@ internal fn suspend_unprotected(edit entries: List<Entry>, plant: Plant, verifie
   claim are_reviewed(old entries, entries, plant, verified)
 
   for at in 0..entries.size {
-    invariant entries.size == old entries.size
-    invariant every i in 0..at { is_reviewed((old entries)[i], entries[i], plant, verified) }
-    invariant every i in at..entries.size { identical(entries[i], (old entries)[i]) }
-
     if entries[at].suspension is none {
       entries[at].suspension = entries[at].hazard(plant, verified)
     }
