@@ -3,7 +3,7 @@
 A Stet package that tracks lockouts and work permits. It reads a plant's graph from its controllers, and issues a permit only when every path from every energy source to the equipment crosses a *verified* point: a breaker, valve or vent that's locked and was tested dead.
 
 ## Using it
-Add it with `stet add DIR plant/lockout`, where DIR is this folder.
+Add it with `stet add DIR plant/lockout`, where DIR is this folder. Then write `may use Clock, Random` below its entry in your package.stet. Random gives each tracker its id, and only the scripted controllers use Clock.
 
 ```stet
 import plant/lockout { Controllers, Permit, Tracker }
@@ -60,7 +60,7 @@ The other changes are `:de_energize`, `:add_link`, `:set_report`, `:go_offline` 
 - A permit is issued exactly when every controller has just answered, the equipment is in their reports, and every path to it from a source crosses a verified point. The graph has exactly the parts and links that were reported.
 - The check for cut paths ends on every graph, and says "cut" exactly when no path is open. A path that it names is a real one, and is open.
 - Every point that an open permit relies on has a lock, and a release is refused exactly when that lock isn't there or an open permit relies on its point.
-- A point that's reported as energized, or tested live, loses its verification, and every permit that relies on it is suspended.
+- Only a dead test verifies a point. One that's reported as energized, or tested live, loses its verification, and every permit that relies on it is suspended.
 - While a permit is active, its own points are verified, and cut every path in the plant as it was last read. A reading or a live test suspends only the permits for which that's no longer so, or whose equipment is no longer reported.
 - A permit's equipment and points never change, and one that's suspended or closed never becomes active again.
 
@@ -70,7 +70,8 @@ These are only tested:
 - that a permit relies on just the nearest verified points
 - that a tracker rejects another's permits, which it tells apart by a random id
 - which reason a refusal or a suspension gives
-- that `apply_lock`, `release_lock`, `record_dead`, `record_live` and the queries pass their arguments to the proved rules in src/register.stet
+- that a part that's undescribed or disputed counts as a source
+- that `apply_lock` and `release_lock` pass the right lock to the proved rules, and what `lock_tags` and `open_permits` list
 - the scripted controllers
 
 The tests also compare the check with an enumeration of paths, on every graph of four parts and on generated ones of seven, and compare a whole tracker with a plain model. NOTES.md has the open questions, and the finer rules.

@@ -41,6 +41,10 @@ pub unique type Tracker {
   register: Register,
 }
   claim @reports.size == @controllers.size and @register.plant.reflects(@reports)
+  claim every method { @register.follows(old @register) }
+
+  // Only a dead test verifies a point.
+  claim every method except [record_dead] { (old @register.verified).has_all(@register.verified) }
 
 // Reads the controllers, which between them have to describe the whole plant.
 pub fn Tracker.new(controllers: [Str]) -> Tracker fails Refusal uses Controllers, Random {
@@ -99,17 +103,29 @@ pub fn Tracker.apply_lock(edit self, point: Str, tag: Str) fails Refusal {
 }
 
 pub fn Tracker.release_lock(edit self, point: Str, tag: Str) fails Refusal {
+  claim succeeds
+    == ((old @register).is_locked_by(point, tag)
+      and not @register.entries.any(entry => entry.points.has(point)))
+
   @register.release_lock(point, tag)
 }
 
 // Records that a locked point was tested dead, which verifies it if a fresh reading agrees.
 pub fn Tracker.record_dead(edit self, point: Str) fails Refusal uses Controllers {
+  claim if succeeds { @is_verified(point) }
+  claim every name in @register.verified { name == point or (old self).is_verified(name) }
+
   @refresh()
   @register.record_dead(point)
 }
 
 // Records that a test found energy at a point. It takes effect at once, with no wait for a reading.
-pub fn Tracker.record_live(edit self, point: Str) fails Refusal { @register.record_live(point) }
+pub fn Tracker.record_live(edit self, point: Str) fails Refusal {
+  claim succeeds == @register.plant.is_point(point)
+  claim if succeeds { not @is_verified(point) and @register.plant.is_source(point) }
+
+  @register.record_live(point)
+}
 
 // Reads every controller, and issues a permit if verified points cut every path to the equipment.
 pub fn Tracker.issue(edit self, equipment: Str) -> Permit fails Refusal uses Controllers {

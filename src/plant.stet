@@ -24,6 +24,9 @@ pub type Plant {
 
 pub fn Plant.of(reports: [Report], take found_live: Set<Text> = Set()) -> Plant {
   claim result.reflects(reports) and identical(result.found_live, old found_live)
+  claim every part in reports.flat_map(report => report.parts) {
+    if part.kind == :source or part.is_energized { result.is_source(part.name) }
+  }
 
   parts = reports.flat_map(report => report.parts)
   Plant {

@@ -33,13 +33,7 @@ pub type Register {
     has_lock(@locks, point) and @plant.is_point(point) and not @plant.is_source(point)
   }
 
-  // A permit's equipment and points never change, and one that's suspended or closed stays so.
-  claim every method {
-    @last_number >= old @last_number and every entry in @entries {
-      entry.number > old @last_number
-        or any before in old @entries { permits.may_become(before, entry) }
-    }
-  }
+  claim every method { @follows(old self) }
 
 pub fn Register.new(reports: [Report]) -> Register {
   claim result.plant.reflects(reports) and result.plant.found_live.is_empty()
@@ -190,4 +184,12 @@ pub fn Register.is_locked_by(self, point: Str, tag: Str) -> Bool {
 
 fn has_lock(locks: Map<Text, Set<Text>>, point: Str) -> Bool {
   locks.get(point) is some(tags) and not tags.is_empty()
+}
+
+// A permit's equipment and points never change, and one that's suspended or closed stays so.
+pub spec fn Register.follows(self, earlier: Register) -> Bool {
+  @last_number >= earlier.last_number and every entry in @entries {
+    entry.number > earlier.last_number
+      or any before in earlier.entries { permits.may_become(before, entry) }
+  }
 }
