@@ -24,4 +24,5 @@
 - A permit is suspended when a new link or source gets round its own points, even if another verified point cuts that path. It's also suspended if its equipment is no longer reported.
 - Permits are for equipment only, and one piece can have several. Equipment that no source is linked to gets a permit with no locks.
 - Controllers are read one after another, and each has 5 seconds to answer. While any is silent, a tracker can't start and dead tests are refused, as permits are. Locks, live tests and closing permits still work.
+- A controller whose report is cut short by a deadline or a cancel counts as silent. What it did say is added to its last report until a whole one arrives, so it can still suspend a permit.
 - Names and tags are compared exactly, so "Pump" and "pump" are different parts.

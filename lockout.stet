@@ -65,7 +65,11 @@ pub fn Tracker.new(controllers: [Str]) -> Tracker fails Refusal uses Controllers
 pub fn Tracker.refresh(edit self) fails Refusal uses Controllers {
   claim Controllers.read.calls.map(call => call.args.controller) == @controllers
   claim every i, call in Controllers.read.calls {
-    @reports[i] == if call.result is :report(report) { report } else { (old @reports)[i] }
+    match call.result {
+      :report(report) => @reports[i] == report
+      :cut_short(:report(partial)) => plant.is_union(@reports[i], (old @reports)[i], partial)
+      else => @reports[i] == (old @reports)[i]
+    }
   }
 
   claim succeeds == every call in Controllers.read.calls { call.result is :report(_) }
@@ -89,7 +93,13 @@ pub fn Tracker.refresh(edit self) fails Refusal uses Controllers {
   for at, controller in @controllers {
     match Controllers.read(controller) {
       :report(report) => @reports[at] = report
-      :offline | :timed_out | :canceled | :malformed | :cut_short(_) => silent.push(controller)
+      // It may be incomplete, so it can't replace the last report, but a hazard in it is real.
+      :cut_short(:report(partial)) => {
+        @reports[at] = plant.merge(@reports[at], partial)
+        silent.push(controller)
+      }
+      :offline | :timed_out | :canceled | :malformed | :cut_short(:offline) =>
+        silent.push(controller)
     }
   }
 

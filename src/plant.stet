@@ -12,6 +12,25 @@ pub data Link { from: Text, to: Text }
 // All that one controller knows. A link may end at a part that another controller describes.
 pub data Report { parts: List<Part>, links: List<Link> }
 
+// All that either report says. Nothing is listed twice, so repeating a merge doesn't grow it.
+pub fn merge(a: Report, b: Report) -> Report {
+  claim is_union(result, a, b)
+
+  Report { parts: Set.of(a.parts + b.parts).keys(), links: Set.of(a.links + b.links).keys() }
+}
+
+pub spec fn is_union(union: Report, a: Report, b: Report) -> Bool {
+  has_parts = every part: Part {
+    union.parts.has(part) == (a.parts.has(part) or b.parts.has(part))
+  }
+
+  has_links = every link: Link {
+    union.links.has(link) == (a.links.has(link) or b.links.has(link))
+  }
+
+  has_parts and has_links
+}
+
 pub type Plant {
   pub readonly points: Set<Text> = Set(),
   pub readonly equipment: Set<Text> = Set(),

@@ -40,3 +40,8 @@ test "a part is a source if nobody knows what it is" {
   expect plant.is_source("disputed") and plant.is_source("undescribed")
   expect not plant.is_source("pump")
 }
+
+test "merging a report again adds nothing" (last: Report, partial: Report) {
+  merged = merge(last, partial)
+  expect merge(merged, partial) == merged
+}

@@ -1,6 +1,6 @@
 // These see the package, and its fakes, as its users do.
 
-import lockout { Controllers, Link, Report, Tracker }
+import lockout { Controllers, Link, Part, Report, Suspension, Tracker }
 import sim
 import tasks
 
@@ -121,4 +121,44 @@ test "whatever calls are lost or late, a re-energized point gets no permit" {
 
   tracker.refresh()
   expect not tracker.is_active(permit) and tracker.open_permits().size == 1
+}
+
+// Runs out of time, and answers with as much as it had read by then.
+type SlowController { partial: Report }
+
+SlowController is Controllers {
+  fn read(self, _controller: Str) -> Controllers.read {
+    _ = tasks.sleep(6s)
+    :report(@partial)
+  }
+}
+
+fn refresh_slowly(edit tracker: Tracker, partial: Report) {
+  with Controllers = SlowController { partial } {
+    expect tracker.refresh() fails :no_answer(["power", "water"])
+  }
+}
+
+test "a report that's cut short still suspends a permit, if it shows a hazard" {
+  var tracker = isolated_at(["feeder", "inlet"])
+  permit = tracker.issue("pump")
+  live_feeder = Part { name: "feeder", kind: :breaker, is_energized: true }
+  (partial, reason) = each(
+    (Report { parts: [live_feeder], links: [] }, Suspension.lost_verification("feeder")),
+    (
+      Report { parts: [], links: [Link { from: "tank", to: "pump" }] },
+      Suspension.bypassed(["tank", "pump"]),
+    ),
+  )
+
+  refresh_slowly(edit tracker, partial)
+  expect tracker.entry(permit)?.suspension == reason
+  expect tracker.is_verified("feeder") == partial.parts.is_empty()
+}
+
+test "what a report that's cut short leaves out still stands" {
+  var tracker = isolated_at(["feeder", "inlet"])
+  permit = tracker.issue("pump")
+  refresh_slowly(edit tracker, Report { parts: [], links: [] })
+  expect tracker.is_active(permit)
 }
