@@ -43,6 +43,13 @@ pub unique type Tracker {
   claim @reports.size == @controllers.size and @register.plant.reflects(@reports)
   claim every method { @register.follows(old @register) }
 
+  // A permit stays open until it is itself closed, and only `issue` opens one.
+  claim every method except [close] { permits.stay_open(old @register.entries, @register.entries) }
+  claim every method except [issue, close] { @register.entries.size == old @register.entries.size }
+
+  // A permit goes on meaning the same thing, and the same controllers go on being read.
+  claim every method { @id == old @id and @controllers == old @controllers }
+
   // Only a dead test verifies a point.
   claim every method except [record_dead] { (old @register.verified).has_all(@register.verified) }
 
@@ -73,7 +80,6 @@ pub fn Tracker.refresh(edit self) fails Refusal uses Controllers {
   }
 
   claim succeeds == every call in Controllers.read.calls { call.result is :report(_) }
-  claim @controllers == old @controllers and @id == old @id
   claim identical(@register.locks, old @register.locks)
   claim every point: Text {
     @is_verified(point)
@@ -154,6 +160,12 @@ pub fn Tracker.issue(edit self, equipment: Str) -> Permit fails Refusal uses Con
     @is_active(result) and @entry(result)?.equipment == equipment
   }
 
+  // It opens just one permit, which no earlier one can be taken for.
+  claim @register.entries.size == old @register.entries.size + if succeeds { 1 } else { 0 }
+  claim if succeeds {
+    @number_of(result) is some(number) and number > old @register.last_number
+  }
+
   @refresh()
   @permit(@register.issue(equipment))
 }
@@ -163,11 +175,20 @@ pub fn Tracker.close(edit self, permit: Permit) fails Refusal {
   claim succeeds == ((old self).entry(permit) is not none)
   claim @entry(permit) is none
 
+  // Every other permit is left as it was, and so are the locks.
+  claim identical(
+    @register.entries,
+    (old @register.entries).filter(entry => @number_of(permit) != entry.number),
+  )
+
+  claim identical(@register.locks, old @register.locks)
+
   @register.close(@number_of(permit) else fail :permit_not_open)
 }
 
 // Whether work may go on, as of the latest reading. Call `refresh` to take another.
 pub fn Tracker.is_active(self, permit: Permit) -> Bool {
+  claim result == (@entry(permit) is some(entry) and entry.suspension is none)
   claim if result {
     @entry(permit) is some(entry)
       and permits.is_protected(entry, @register.plant, @register.verified)
@@ -178,11 +199,19 @@ pub fn Tracker.is_active(self, permit: Permit) -> Bool {
 
 // Returns none if the permit is closed, or came from another tracker.
 pub fn Tracker.entry(self, permit: Permit) -> read Entry? {
+  claim (result is not none) == @register.entries.any(entry => @number_of(permit) == entry.number)
+  claim every entry in @register.entries {
+    if @number_of(permit) == entry.number { identical(result, some(entry)) }
+  }
+
   @register.entry(try @number_of(permit))
 }
 
 // The permits that are active or suspended, oldest first.
 pub fn Tracker.open_permits(self) -> List<Permit> {
+  claim result.size == @register.entries.size
+  claim every i, permit in result { identical(@entry(permit), some(@register.entries[i])) }
+
   @register.entries.map(entry => @permit(entry.number))
 }
 

@@ -67,12 +67,18 @@ pub spec fn are_reviewed(
 }
 
 spec fn is_reviewed(before: Entry, after: Entry, plant: Plant, verified: Set<Text>) -> Bool {
-  identical(after, Entry { ..before, suspension: after.suspension })
+  may_become(before, after)
     and (after.suspension is none)
       == (before.suspension is none and is_protected(before, plant, verified))
 }
 
+// Every permit that was open still is, in the same place, though more may have been added.
+pub spec fn stay_open(before: [Entry], after: [Entry]) -> Bool {
+  after.size >= before.size and every i in 0..before.size { may_become(before[i], after[i]) }
+}
+
+// An active permit can be suspended. Nothing else about a permit changes, not even the reason.
 pub spec fn may_become(before: Entry, after: Entry) -> Bool {
   identical(after, Entry { ..before, suspension: after.suspension })
-    and (before.suspension is none or after.suspension is not none)
+    and (before.suspension is none or after.suspension == before.suspension)
 }

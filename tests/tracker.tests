@@ -1,6 +1,6 @@
 // These see the package, and its fakes, as its users do.
 
-import lockout { Controllers, Link, Part, Report, Suspension, Tracker }
+import lockout { Controllers, Link, Part, Permit, Report, Suspension, Tracker }
 import sim
 import tasks
 
@@ -161,4 +161,19 @@ test "what a report that's cut short leaves out still stands" {
   permit = tracker.issue("pump")
   refresh_slowly(edit tracker, Report { parts: [], links: [] })
   expect tracker.is_active(permit)
+}
+
+test "closing one of many permits leaves the others open, with their locks" {
+  var tracker = isolated_at(["main", "inlet"])
+  oldest = tracker.issue("pump")
+  tracker.apply_lock("feeder", "bo")
+  tracker.record_dead("feeder")
+  var later = List<Permit>()
+  for _ in 0..300 { later.push(tracker.issue("pump")) }
+
+  for at, permit in later {
+    tracker.close(permit)
+    expect tracker.open_permits().size == later.size - at and tracker.is_active(oldest)
+    expect tracker.release_lock("main", "ana") fails :lock_in_use("main", [1])
+  }
 }
