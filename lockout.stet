@@ -53,8 +53,46 @@ pub unique type Tracker {
   // Only a dead test verifies a point.
   claim every method except [record_dead] { (old @register.verified).has_all(@register.verified) }
 
+  // A point stays verified, and a permit active, for just as long as it's safe.
+  claim every method except [record_dead, release_lock] {
+    every point: Text { @is_verified(point) == @keeps_verified(old self, point) }
+  }
+
+  claim every method except [record_dead, close] {
+    permits.are_reviewed(
+      old @register.entries,
+      @register.entries[..old @register.entries.size],
+      @register.plant,
+      @register.verified,
+    )
+  }
+
+  // Locks, live tests and reports are each changed only by the calls that are meant to.
+  claim every method except [apply_lock, release_lock] {
+    identical(@register.locks, old @register.locks)
+  }
+
+  claim every method except [record_dead, record_live] {
+    identical(@register.plant.found_live, old @register.plant.found_live)
+  }
+
+  claim every method except [refresh, record_dead, issue] { @reports == old @reports }
+
 // Reads the controllers, which between them have to describe the whole plant.
 pub fn Tracker.new(controllers: [Str]) -> Tracker fails Refusal uses Controllers, Random {
+  claim succeeds == all_answered()
+  claim if succeeds {
+    result.controllers.size == controllers.size
+      and every i, name in controllers { result.controllers[i] == name }
+  }
+
+  claim if succeeds { result.has_read(result.reports) }
+  claim if succeeds {
+    result.register.entries.is_empty()
+      and result.register.locks.is_empty()
+      and result.register.plant.found_live.is_empty()
+  }
+
   reports = List.filled(controllers.size, Report { parts: [], links: [] })
   var tracker = Tracker {
     id: uuid.v4(Random.bytes(16)),
@@ -70,30 +108,14 @@ pub fn Tracker.new(controllers: [Str]) -> Tracker fails Refusal uses Controllers
 // Reads every controller. If some don't answer, it still acts on the others' reports before it
 // fails, so that one broken controller can't hide a re-energized point.
 pub fn Tracker.refresh(edit self) fails Refusal uses Controllers {
-  claim Controllers.read.calls.map(call => call.args.controller) == @controllers
-  claim every i, call in Controllers.read.calls {
-    match call.result {
-      :report(report) => @reports[i] == report
-      :cut_short(:report(partial)) => plant.is_union(@reports[i], (old @reports)[i], partial)
-      else => @reports[i] == (old @reports)[i]
-    }
-  }
-
-  claim succeeds == every call in Controllers.read.calls { call.result is :report(_) }
-  claim identical(@register.locks, old @register.locks)
+  claim @has_read(old @reports)
+  claim succeeds == all_answered()
   claim every point: Text {
     @is_verified(point)
       == ((old self).is_verified(point)
         and @register.plant.is_point(point)
         and not @register.plant.energized.has(point))
   }
-
-  claim permits.are_reviewed(
-    old @register.entries,
-    @register.entries,
-    @register.plant,
-    @register.verified,
-  )
 
   var silent = List<Text>()
   for at, controller in @controllers {
@@ -115,6 +137,13 @@ pub fn Tracker.refresh(edit self) fails Refusal uses Controllers {
 
 // The tag tells this lock from any others on the same point.
 pub fn Tracker.apply_lock(edit self, point: Str, tag: Str) fails Refusal {
+  claim succeeds
+    == (@register.plant.is_point(point) and not (old @register).is_locked_by(point, tag))
+  claim every p: Text, t: Text {
+    @register.is_locked_by(p, t)
+      == ((old @register).is_locked_by(p, t) or (succeeds and p == point and t == tag))
+  }
+
   @register.apply_lock(point, tag)
 }
 
@@ -122,14 +151,53 @@ pub fn Tracker.release_lock(edit self, point: Str, tag: Str) fails Refusal {
   claim succeeds
     == ((old @register).is_locked_by(point, tag)
       and not @register.entries.any(entry => entry.points.has(point)))
+  claim every p: Text, t: Text {
+    @register.is_locked_by(p, t)
+      == ((old @register).is_locked_by(p, t) and not (succeeds and p == point and t == tag))
+  }
+
+  claim every name: Text {
+    @is_verified(name) == ((old self).is_verified(name) and @register.is_locked(name))
+  }
+
+  // No lock comes off a point that an open permit relies on, whichever one was asked for.
+  claim every entry in @register.entries {
+    every p in entry.points {
+      every t: Text {
+        @register.is_locked_by(p, t) == (old @register).is_locked_by(p, t)
+      }
+    }
+  }
 
   @register.release_lock(point, tag)
 }
 
 // Records that a locked point was tested dead, which verifies it if a fresh reading agrees.
 pub fn Tracker.record_dead(edit self, point: Str) fails Refusal uses Controllers {
-  claim if succeeds { @is_verified(point) }
-  claim every name in @register.verified { name == point or (old self).is_verified(name) }
+  spec found_live = old @register.plant.found_live
+
+  claim @has_read(old @reports)
+  claim succeeds
+    == (all_answered()
+      and @register.plant.is_point(point)
+      and @register.is_locked(point)
+      and not @register.plant.energized.has(point))
+  claim every name: Text {
+    @is_verified(name) == ((succeeds and name == point) or @keeps_verified(old self, name))
+  }
+
+  claim every name: Text {
+    @register.plant.found_live.has(name)
+      == (found_live.has(name) and not (succeeds and name == point))
+  }
+
+  // The reading comes first, so a live test that this one clears still counts against a permit.
+  claim permits.are_reviewed(
+    old @register.entries,
+    @register.entries,
+    @register.plant.with_found_live(found_live),
+    @register.verified,
+  )
 
   @refresh()
   @register.record_dead(point)
@@ -139,21 +207,19 @@ pub fn Tracker.record_dead(edit self, point: Str) fails Refusal uses Controllers
 pub fn Tracker.record_live(edit self, point: Str) fails Refusal {
   claim succeeds == @register.plant.is_point(point)
   claim if succeeds { not @is_verified(point) and @register.plant.is_source(point) }
+  claim every name: Text {
+    @register.plant.found_live.has(name)
+      == ((old @register.plant.found_live).has(name) or (succeeds and name == point))
+  }
 
   @register.record_live(point)
 }
 
 // Reads every controller, and issues a permit if verified points cut every path to the equipment.
 pub fn Tracker.issue(edit self, equipment: Str) -> Permit fails Refusal uses Controllers {
-  claim Controllers.read.calls.map(call => call.args.controller) == @controllers
-  claim if succeeds {
-    every i, call in Controllers.read.calls {
-      call.result is :report(report) and @reports[i] == report
-    }
-  }
-
+  claim @has_read(old @reports)
   claim succeeds
-    == ((every call in Controllers.read.calls { call.result is :report(_) })
+    == (all_answered()
       and @register.plant.equipment.has(equipment)
       and cuts.is_cut(@register.plant, @register.verified, equipment))
   claim if succeeds {
@@ -180,8 +246,6 @@ pub fn Tracker.close(edit self, permit: Permit) fails Refusal {
     @register.entries,
     (old @register.entries).filter(entry => @number_of(permit) != entry.number),
   )
-
-  claim identical(@register.locks, old @register.locks)
 
   @register.close(@number_of(permit) else fail :permit_not_open)
 }
@@ -218,6 +282,8 @@ pub fn Tracker.open_permits(self) -> List<Permit> {
 pub fn Tracker.is_verified(self, point: Str) -> Bool { @register.verified.has(point) }
 
 pub fn Tracker.lock_tags(self, point: Str) -> List<Text> {
+  claim every tag: Text { result.has(tag) == @register.is_locked_by(point, tag) }
+
   if @register.locks.get(point) is some(tags) { tags.keys() } else { [] }
 }
 
@@ -226,4 +292,28 @@ fn Tracker.permit(self, number: Int) -> Permit { Issued(Serial { tracker_id: @id
 fn Tracker.number_of(self, permit: Permit) -> Int? {
   serial = reveal permit
   if serial.tracker_id == @id { serial.number } else { none }
+}
+
+// This call read each controller once, and kept all that they said.
+spec fn Tracker.has_read(self, earlier: [Report]) -> Bool {
+  Controllers.read.calls.map(call => call.args.controller) == @controllers
+    and earlier.size == @controllers.size
+    and every i, call in Controllers.read.calls {
+      match call.result {
+        :report(report) => @reports[i] == report
+        :cut_short(:report(partial)) => plant.is_union(@reports[i], earlier[i], partial)
+        else => @reports[i] == earlier[i]
+      }
+    }
+}
+
+spec fn all_answered() -> Bool {
+  every call in Controllers.read.calls { call.result is :report(_) }
+}
+
+// The point was verified, and nothing that's known now casts doubt on that.
+spec fn Tracker.keeps_verified(self, earlier: Tracker, point: Str) -> Bool {
+  earlier.is_verified(point)
+    and @register.plant.is_point(point)
+    and not @register.plant.is_source(point)
 }

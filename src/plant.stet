@@ -135,3 +135,7 @@ pub spec fn Plant.records_test(self, before: Plant, point: Str, is_live: Bool) -
     @found_live.has(name) == if name == point { is_live } else { before.found_live.has(name) }
   }
 }
+
+pub spec fn Plant.with_found_live(self, found_live: Set<Text>) -> Plant {
+  Plant { ..self, found_live }
+}

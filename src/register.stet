@@ -182,7 +182,15 @@ pub fn Register.is_locked_by(self, point: Str, tag: Str) -> Bool {
   @locks.get(point) is some(tags) and tags.has(tag)
 }
 
+pub spec fn Register.is_locked(self, point: Str) -> Bool {
+  any tag: Text { @is_locked_by(point, tag) }
+}
+
 fn has_lock(locks: Map<Text, Set<Text>>, point: Str) -> Bool {
+  claim result == any tag: Text { locks.get(point) is some(tags) and tags.has(tag) }
+
+  // A set that isn't empty has a first tag.
+  prove if locks.get(point) is some(tags) and not tags.is_empty() { tags.has(tags.keys()[0]) }
   locks.get(point) is some(tags) and not tags.is_empty()
 }
 
