@@ -30,9 +30,19 @@ pub spec fn is_protected(entry: Entry, plant: Plant, verified: Set<Text>) -> Boo
     and cuts.is_cut(plant, entry.points, entry.equipment)
 }
 
+spec fn is_true_of(reason: Suspension, entry: Entry, plant: Plant, verified: Set<Text>) -> Bool {
+  match reason {
+    :lost_verification(point) => entry.points.has(point) and not verified.has(point)
+    :bypassed(path) =>
+      cuts.is_supply_path(plant, path, entry.equipment) and not cuts.crosses(path, entry.points)
+    :equipment_not_reported => not plant.equipment.has(entry.equipment)
+  }
+}
+
 // Other permits' points don't count here, since their locks can come off while this one is open.
 internal fn Entry.hazard(self, plant: Plant, verified: Set<Text>) -> Suspension? {
   claim (result is none) == is_protected(self, plant, verified)
+  claim if result is some(reason) { is_true_of(reason, self, plant, verified) }
 
   for point in @points {
     if not verified.has(point) { return :lost_verification(point) }
@@ -56,6 +66,7 @@ internal fn suspend_unprotected(edit entries: List<Entry>, plant: Plant, verifie
 }
 
 // The same permits are open, and the only ones that are still active are those that are protected.
+// Each that has just been suspended gives a true reason.
 pub spec fn are_reviewed(
   before: [Entry],
   after: [Entry],
@@ -70,6 +81,9 @@ spec fn is_reviewed(before: Entry, after: Entry, plant: Plant, verified: Set<Tex
   may_become(before, after)
     and (after.suspension is none)
       == (before.suspension is none and is_protected(before, plant, verified))
+    and if before.suspension is none and after.suspension is some(reason) {
+      is_true_of(reason, before, plant, verified)
+    }
 }
 
 // Every permit that was open still is, in the same place, though more may have been added.

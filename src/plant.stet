@@ -47,6 +47,12 @@ pub fn Plant.of(reports: [Report], take found_live: Set<Text> = Set()) -> Plant 
     if part.kind == :source or part.is_energized { result.is_source(part.name) }
   }
 
+  // The other claims are worded in terms of these two, so they're tied to the reports here.
+  claim every name: Text { result.is_point(name) == is_reported_point(reports, name) }
+  claim every name: Text {
+    result.is_source(name) == ((old found_live).has(name) or not is_reported_dead(reports, name))
+  }
+
   parts = reports.flat_map(report => report.parts)
   Plant {
     points: names_where(parts, part => part.kind is :breaker | :valve | :vent),
@@ -54,6 +60,27 @@ pub fn Plant.of(reports: [Report], take found_live: Set<Text> = Set()) -> Plant 
     energized: names_where(parts, part => part.kind == :source or part.is_energized),
     neighbors: neighbors_along(reports.flat_map(report => report.links)),
     found_live,
+  }
+}
+
+// Some controller calls it a breaker, a valve or a vent, and none calls it equipment.
+spec fn is_reported_point(reports: [Report], name: Str) -> Bool {
+  parts = reports.flat_map(report => report.parts)
+  is_point = any part in parts { part.name == name and part.kind is :breaker | :valve | :vent }
+  is_point and every part in parts { part.name != name or part.kind != :equipment }
+}
+
+// It's described, no description gives it any energy, and they agree on whether it's equipment.
+spec fn is_reported_dead(reports: [Report], name: Str) -> Bool {
+  parts = reports.flat_map(report => report.parts)
+  any first in parts {
+    first.name == name and every part in parts {
+      if part.name == name {
+        part.kind != :source
+          and not part.is_energized
+          and (part.kind == :equipment) == (first.kind == :equipment)
+      }
+    }
   }
 }
 
