@@ -11,6 +11,7 @@ import ./src/permits
 import ./src/plant
 import ./src/refusals
 import ./src/register { Register }
+import ./src/serials
 
 pub type Kind = plant.Kind
 pub type Part = plant.Part
@@ -22,10 +23,12 @@ pub type Suspension = permits.Suspension
 
 // Only a tracker can make a permit. Holding one shows that it was issued, and not that it's still
 // good, so ask `is_active` before work starts.
-pub type Permit = Issued<Serial>
+pub type Permit = serials.Issued<Serial>
 
-pub sealed Issued
-pub type Serial { tracker_id: Uuid, number: Int }
+pub type Serial = serials.Serial
+
+// A caller gets a permit only when it's issued, or from the list of those that are open.
+claim never uses serials.seal except [Tracker.issue, Tracker.open_permits]
 
 // The program that uses this package provides these. A tracker only knows what it's told here, so
 // if a point was energized for a moment between two reads, the second should report it energized.
@@ -232,6 +235,11 @@ pub fn Tracker.issue(edit self, equipment: Str) -> Permit fails Refusal uses Con
     @number_of(result) is some(number) and number > old @register.last_number
   }
 
+  // It means nothing to a tracker with another id.
+  claim if succeeds {
+    every other: Tracker { other.id == @id or other.entry(result) is none }
+  }
+
   @refresh()
   @permit(@register.issue(equipment))
 }
@@ -287,12 +295,9 @@ pub fn Tracker.lock_tags(self, point: Str) -> List<Text> {
   if @register.locks.get(point) is some(tags) { tags.keys() } else { [] }
 }
 
-fn Tracker.permit(self, number: Int) -> Permit { Issued(Serial { tracker_id: @id, number }) }
+fn Tracker.permit(self, number: Int) -> Permit { serials.seal(@id, number) }
 
-fn Tracker.number_of(self, permit: Permit) -> Int? {
-  serial = reveal permit
-  if serial.tracker_id == @id { serial.number } else { none }
-}
+fn Tracker.number_of(self, permit: Permit) -> Int? { serials.number_for(@id, permit) }
 
 // This call read each controller once, and kept all that they said.
 spec fn Tracker.has_read(self, earlier: [Report]) -> Bool {
