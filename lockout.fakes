@@ -22,13 +22,15 @@ pub fn ScriptedControllers.new(reports: [(Text, Report)]) -> ScriptedControllers
 }
 
 // Makes a change now. It panics if the part or the controller doesn't exist, since a test with a
-// misspelled name could pass without testing anything.
+// misspelled name could pass without testing anything. A link may end at any name, as a real one
+// may.
 pub fn ScriptedControllers.apply(edit self, take change: Change) {
   @apply_after(0s, change)
   @catch_up()
 }
 
-// Makes a change later by the test's clock, even if the code under test is running then.
+// Makes a change later by the test's clock, even if the code under test is running then. Its
+// names are checked when it's made, since an earlier change may add the part.
 pub fn ScriptedControllers.apply_after(edit self, delay: Duration, take change: Change) {
   @script.push((Clock.monotonic() + delay, change))
   @script.sort_with((a, b) => a.0 < b.0)
