@@ -1,53 +1,90 @@
 // Runs a tracker beside a plain model of the rules, which lists paths one by one.
 
-import lockout { Controllers, Link, Permit, Refusal, Tracker }
+import lockout { Controllers, Kind, Link, Part, Permit, Refusal, Report, Suspension, Tracker }
 import random
 
-// The parts of the fakes' pump station.
-type Part = grid | tank | main | feeder | inlet | bleed | pump
-const points: List<Part> = [:main, :feeder, :inlet, :bleed]
+// The parts of the fakes' pump station, and two more that can be added to it.
+type Name = grid | tank | main | feeder | inlet | bleed | pump | branch | fan
+type Controller = power | water
+type Tag = ana | bo
 
 type Step =
-  | lock(Part, Bool)  // The Bool picks one of two tags.
-  | release(Part, Bool)
-  | test_dead(Part)
-  | test_live(Part)
-  | energize(Part)
-  | de_energize(Part)
-  | link(Part, Part)
+  | lock(Name, Tag)
+  | release(Name, Tag)
+  | test_dead(Name)
+  | test_live(Name)
   | refresh
-  | issue(Part)
+  | refresh_cut_short(Name)  // The first controller only has time to report this part.
+  | issue(Name)
   | close(u8)
+  | change(Change)
 
-data ModelPermit { relies_on: List<Part>, is_open: Bool = true, is_suspended: Bool = false }
+type Change =
+  | energize(Name)
+  | de_energize(Name)
+  | describe(Controller, Name, Kind)  // It replaces only that controller's own description.
+  | forget(Controller, Name)          // The part's links are still reported.
+  | link(Controller, Name, Name)
+  | unlink(Name, Name)
+  | go_offline(Controller)
+  | come_online(Controller)
 
-data Plant {
-  links: List<(Part, Part)> = [
-    (:grid, :main),
-    (:main, :feeder),
-    (:feeder, :pump),
-    (:tank, :inlet),
-    (:inlet, :pump),
-    (:pump, :bleed),
-  ],
-  energized: Set<Part> = Set(),
+data ModelPermit {
+  equipment: Name,
+  relies_on: List<Name>,
+  is_open: Bool = true,
+  reasons: List<Suspension> = [],  // Once it's suspended, it has to give one of these.
 }
 
 data Model {
-  actual: Plant = Plant {},
-  known: Plant = Plant {},  // The plant as it was last read.
-  locks: Set<(Part, Bool)> = Set(),
-  verified: Set<Part> = Set(),
-  found_live: Set<Part> = Set(),
+  actual: List<Report>,  // What each controller would report now.
+  known: List<Report>,   // What each has said, as of the last reading.
+  offline: Set<Controller> = Set(),
+  locks: Set<(Name, Tag)> = Set(),
+  verified: Set<Name> = Set(),
+  found_live: Set<Name> = Set(),
   permits: List<ModelPermit> = [],
+  refusals: List<Refusal> = [],  // Those so far, which show what a test has reached.
 }
 
+fn joins(link: Link, a: Name, b: Name) -> Bool {
+  (link.from == a.name and link.to == b.name) or (link.from == b.name and link.to == a.name)
+}
+
+fn texts(names: [Name]) -> List<Text> { names.map(name => Text(name.name)) }
+
+fn Model.is_described(self, name: Name, as_such: fn(Part) -> Bool) -> Bool {
+  @known.any(report => report.parts.any(part => part.name == name.name and as_such(part)))
+}
+
+fn Model.is_equipment(self, name: Name) -> Bool {
+  @is_described(name, part => part.kind == :equipment)
+}
+
+fn Model.can_isolate(self, name: Name) -> Bool {
+  @is_described(name, part => part.kind is :breaker | :valve | :vent)
+}
+
+fn Model.is_point(self, name: Name) -> Bool { @can_isolate(name) and not @is_equipment(name) }
+
+fn Model.is_energized(self, name: Name) -> Bool {
+  @is_described(name, part => part.is_energized or part.kind == :source)
+}
+
+fn Model.is_source(self, name: Name) -> Bool {
+  is_undescribed = not @is_described(name, _ => true)
+  is_disputed = @can_isolate(name) and @is_equipment(name)
+  @is_energized(name) or @found_live.has(name) or is_undescribed or is_disputed
+}
+
+fn Model.is_locked(self, name: Name) -> Bool { @locks.any(lock => lock.0 == name) }
+
 // Every path that begins with `start` and visits no part twice.
-fn Model.paths(self, start: [Part]) -> List<List<Part>> {
+fn Model.paths(self, start: [Name]) -> List<List<Name>> {
   last = start[start.size - 1]
-  var paths: List<List<Part>> = [copy start]
-  for next in Part.all {
-    if not start.has(next) and (@known.links.has((last, next)) or @known.links.has((next, last))) {
+  var paths: List<List<Name>> = [copy start]
+  for next in Name.all {
+    if not start.has(next) and @known.any(report => report.links.any(l => joins(l, last, next))) {
       paths.append(@paths(start + [next]))
     }
   }
@@ -55,121 +92,229 @@ fn Model.paths(self, start: [Part]) -> List<List<Part>> {
   paths
 }
 
-fn Model.is_pump_cut_off(self, by_points: [Part]) -> Bool {
-  @paths([:pump]).all(path => {
-    end = path[path.size - 1]
-    has_energy = end is :grid | :tank or @known.energized.has(end) or @found_live.has(end)
-    not has_energy or path.any(part => by_points.has(part))
-  })
+// The paths from a source to the equipment that cross none of the points.
+fn Model.open_paths(self, equipment: Name, points: [Name]) -> List<List<Text>> {
+  @paths([equipment])
+    .map(path => path.reversed())
+    .filter(path => @is_source(path[0]) and not path.any(name => points.has(name)))
+    .map(path => texts(path))
 }
 
-fn Model.is_locked(self, part: Part) -> Bool { @locks.any(lock => lock.0 == part) }
+fn Model.hazards(self, permit: ModelPermit) -> List<Suspension> {
+  lost = permit.relies_on.filter(point => not @verified.has(point))
+  if not lost.is_empty() {
+    return lost.map(point => Suspension.lost_verification(point.name))
+  }
 
-fn Model.read_controllers(edit self) {
-  @known = @actual
-  for part in @known.energized { _ = @verified.swap_remove(part) }
-  @suspend_permits()
+  if not @is_equipment(permit.equipment) { return [:equipment_not_reported] }
+  @open_paths(permit.equipment, permit.relies_on).map(path => Suspension.bypassed(path))
 }
 
 fn Model.suspend_permits(edit self) {
   for at in 0..@permits.size {
-    relies_on = @permits[at].relies_on
-    if not relies_on.all(part => @verified.has(part)) or not @is_pump_cut_off(relies_on) {
-      @permits[at].is_suspended = true
+    if @permits[at].is_open and @permits[at].reasons.is_empty() {
+      @permits[at].reasons = @hazards(@permits[at])
     }
   }
 }
 
-// Returns false if the step should be refused.
-fn Model.run(edit self, step: Step) -> Bool {
+// Returns the controllers that were silent.
+fn Model.read_controllers(edit self, cut_short: Report? = none) -> List<Text> {
+  var silent = List<Text>()
+  for at, controller in Controller.all {
+    if at == 0 and cut_short is some(partial) {
+      @known[at].parts.extend(partial.parts)
+      @known[at].links.extend(partial.links)
+      silent.push(controller.name)
+    } else if @offline.has(controller) {
+      silent.push(controller.name)
+    } else {
+      @known[at] = @actual[at]
+    }
+  }
+
+  for name in Name.all {
+    if @is_energized(name) or not @is_point(name) { _ = @verified.swap_remove(name) }
+  }
+
+  @suspend_permits()
+  silent
+}
+
+fn Model.partial_report(self, name: Name) -> Report {
+  Report {
+    parts: @actual[0].parts.filter(part => part.name == name.name),
+    links: @actual[0].links.filter(link => link.from == name.name),
+  }
+}
+
+// If the step should be refused, returns each refusal that would be right.
+fn Model.run(edit self, step: Step) -> List<Refusal> {
+  if step is :refresh | :test_dead(_) | :issue(_) {
+    silent = @read_controllers()
+    if not silent.is_empty() { return [:no_answer(silent)] }
+  }
+
   match step {
-    :lock(part, tag) => {
-      if not points.has(part) or @locks.has((part, tag)) { return false }
-      @locks.add((part, tag))
+    :lock(point, tag) => {
+      if not @is_point(point) { return [:not_a_point(point.name)] }
+      if @locks.has((point, tag)) { return [:tag_in_use(point.name, tag.name)] }
+      @locks.add((point, tag))
     }
-    :release(part, tag) => {
-      if @permits.any(permit => permit.is_open and permit.relies_on.has(part)) { return false }
-      if not @locks.swap_remove((part, tag)) { return false }
-      if not @is_locked(part) { _ = @verified.swap_remove(part) }
+    :release(point, tag) => {
+      if not @locks.has((point, tag)) { return [:no_such_lock(point.name, tag.name)] }
+      holders = @open_numbers().filter(number => @permits[number - 1].relies_on.has(point))
+      if not holders.is_empty() { return [:lock_in_use(point.name, holders)] }
+      _ = @locks.swap_remove((point, tag))
+      if not @is_locked(point) { _ = @verified.swap_remove(point) }
     }
-    :test_dead(part) => {
-      @read_controllers()
-      if not @is_locked(part) or @known.energized.has(part) { return false }
-      _ = @found_live.swap_remove(part)
-      @verified.add(part)
+    :test_dead(point) => {
+      if not @is_point(point) { return [:not_a_point(point.name)] }
+      if not @is_locked(point) { return [:not_locked(point.name)] }
+      if @is_energized(point) { return [:still_energized(point.name)] }
+      _ = @found_live.swap_remove(point)
+      @verified.add(point)
     }
-    :test_live(part) => {
-      if not points.has(part) { return false }
-      @found_live.add(part)
-      _ = @verified.swap_remove(part)
+    :test_live(point) => {
+      if not @is_point(point) { return [:not_a_point(point.name)] }
+      @found_live.add(point)
+      _ = @verified.swap_remove(point)
       @suspend_permits()
     }
-    :energize(part) => @actual.energized.add(part)
-    :de_energize(part) => _ = @actual.energized.swap_remove(part)
-    :link(from, to) => @actual.links.push((from, to))
-    :refresh => @read_controllers()
-    :issue(part) => {
-      @read_controllers()
-      if part != :pump or not @is_pump_cut_off(@verified.keys()) { return false }
-      nearest = @paths([:pump]).filter_map(path => path.first_where(each => @verified.has(each)))
-      @permits.push(ModelPermit { relies_on: nearest })
+    :refresh => {}
+    :refresh_cut_short(name) => return [:no_answer(@read_controllers(@partial_report(name)))]
+    :issue(equipment) => {
+      if not @is_equipment(equipment) { return [:not_equipment(equipment.name)] }
+      open = @open_paths(equipment, @verified.keys())
+      if not open.is_empty() { return open.map(path => Refusal.not_isolated(path)) }
+      nearest = @paths([equipment]).filter_map(path => path.first_where(n => @verified.has(n)))
+      @permits.push(ModelPermit { equipment, relies_on: nearest })
     }
-    :close(pick) => {
-      edit permit = @permits.get(pick) else return true
-      if not permit.is_open { return false }
+    :close(pick) => if not @permits.is_empty() {
+      edit permit = @permits[Int(pick) % @permits.size]
+      if not permit.is_open { return [:permit_not_open] }
       permit.is_open = false
     }
+    :change(change) => @change_plant(change)
   }
 
-  true
+  []
 }
 
-fn run(edit tracker: Tracker, edit permits: List<Permit>, step: Step) fails Refusal {
+fn Model.open_numbers(self) -> List<Int> {
+  List.filled_by(@permits.size, at => at + 1).filter(number => @permits[number - 1].is_open)
+}
+
+// Changes the real plant too. The tracker knows nothing of it until its next reading.
+fn Model.change_plant(edit self, change: Change) {
+  match change {
+    :energize(name) | :de_energize(name) => {
+      if not @actual.any(report => report.parts.any(part => part.name == name.name)) { return }
+      is_energized = change is :energize(_)
+      for edit report in @actual {
+        for edit part in report.parts {
+          if part.name == name.name { part.is_energized = is_energized }
+        }
+      }
+
+      Controllers.apply(if is_energized { :energize(name.name) } else { :de_energize(name.name) })
+    }
+    :describe(controller, name, kind) => {
+      edit parts = @actual[Int(controller)].parts
+      parts.retain(part => part.name != name.name)
+      parts.push(Part { name: name.name, kind, is_energized: false })
+      @publish_reports()
+    }
+    :forget(controller, name) => {
+      @actual[Int(controller)].parts.retain(part => part.name != name.name)
+      @publish_reports()
+    }
+    :link(controller, from, to) => {
+      link = Link { from: from.name, to: to.name }
+      @actual[Int(controller)].links.push(link)
+      Controllers.apply(:add_link(controller.name, link))
+    }
+    :unlink(a, b) => {
+      for edit report in @actual { report.links.retain(link => not joins(link, a, b)) }
+      @publish_reports()
+    }
+    :go_offline(controller) => {
+      @offline.add(controller)
+      Controllers.apply(:go_offline(controller.name))
+    }
+    :come_online(controller) => {
+      _ = @offline.swap_remove(controller)
+      Controllers.apply(:come_online(controller.name))
+    }
+  }
+}
+
+fn Model.publish_reports(self) {
+  for at, controller in Controller.all {
+    Controllers.apply(:set_report(controller.name, @actual[at]))
+  }
+}
+
+fn run(edit tracker: Tracker, edit permits: List<Permit>, model: Model, step: Step) fails Refusal {
   match step {
-    :lock(part, tag) => tracker.apply_lock(part.name, "{tag}")
-    :release(part, tag) => tracker.release_lock(part.name, "{tag}")
-    :test_dead(part) => tracker.record_dead(part.name)
-    :test_live(part) => tracker.record_live(part.name)
-    :energize(part) => Controllers.apply(:energize(part.name))
-    :de_energize(part) => Controllers.apply(:de_energize(part.name))
-    :link(from, to) => Controllers.apply(:add_link("water", Link { from: from.name, to: to.name }))
+    :lock(point, tag) => tracker.apply_lock(point.name, tag.name)
+    :release(point, tag) => tracker.release_lock(point.name, tag.name)
+    :test_dead(point) => tracker.record_dead(point.name)
+    :test_live(point) => tracker.record_live(point.name)
     :refresh => tracker.refresh()
-    :issue(part) => permits.push(tracker.issue(part.name))
-    :close(pick) => if permits.get(pick) is some(permit) { tracker.close(permit) }
+    :refresh_cut_short(name) => {
+      Controllers.read.answer_next(:cut_short(:report(model.partial_report(name))))
+      tracker.refresh()
+    }
+    :issue(equipment) => permits.push(tracker.issue(equipment.name))
+    :close(pick) => if not permits.is_empty() { tracker.close(permits[Int(pick) % permits.size]) }
+    :change(_) => {}
   }
 }
 
-// It begins with an active permit, since few lists of steps would get that far by themselves.
-fn expect_agreement(steps: [Step]) -> Model {
-  opening: List<Step> = [
-    :lock(:main, true),
-    :test_dead(:main),
-    :lock(:inlet, true),
-    :test_dead(:inlet),
-    :issue(:pump),
-  ]
+fn expect_same_state(tracker: Tracker, permits: [Permit], model: Model) {
+  for name in Name.all {
+    expect tracker.is_verified(name.name) == model.verified.has(name)
+    tags = Tag.all.filter(tag => model.locks.has((name, tag))).map(tag => Text(tag.name))
+    expect tracker.lock_tags(name.name).sorted() == tags
+  }
 
-  var tracker = Tracker(["power", "water"]), permits = List<Permit>(), model = Model {}
-  for step in opening + steps {
-    is_accepted = {
-      run(edit tracker, edit permits, step)
-      true
-    } catch _ {
-      false
+  listed = tracker.open_permits().map(permit => tracker.entry(permit)?.number)
+  expect listed == model.open_numbers().map(number => some(number))
+  for at, expected in model.permits {
+    expect tracker.is_active(permits[at]) == (expected.is_open and expected.reasons.is_empty())
+    expect (tracker.entry(permits[at]) is not none) == expected.is_open
+    entry = tracker.entry(permits[at]) else continue
+    expect entry.number == at + 1 and entry.equipment == expected.equipment.name
+    expect entry.points == Set.of(texts(expected.relies_on))
+    if entry.suspension is some(reason) { expect expected.reasons.has(reason) }
+  }
+}
+
+// Starts from these reports, with every controller online.
+fn expect_agreement(reports: [Report], steps: [Step]) -> Model {
+  var model = Model { actual: copy reports, known: copy reports }
+  model.publish_reports()
+  for controller in Controller.all { model.change_plant(:come_online(controller)) }
+
+  var tracker = Tracker(["power", "water"]), permits = List<Permit>()
+  for step in steps {
+    refusal: Refusal? = {
+      run(edit tracker, edit permits, model, step)
+      none
+    } catch reason {
+      reason
     }
 
-    expect is_accepted == model.run(step)
-    for part in Part.all {
-      expect tracker.is_verified(part.name) == model.verified.has(part)
-      expect tracker.lock_tags(part.name).size == model.locks.count(lock => lock.0 == part)
+    expected = model.run(step)
+    if refusal is some(reason) {
+      expect expected.has(reason)
+      model.refusals.push(reason)
+    } else {
+      expect expected == []
     }
 
-    for at, expected in model.permits {
-      expect tracker.is_active(permits[at]) == (expected.is_open and not expected.is_suspended)
-      relies_on = Set.of(expected.relies_on.map(part => Text(part.name)))
-      expect tracker.entry(permits[at])?.points
-        == if expected.is_open { some(relies_on) } else { none }
-    }
+    expect_same_state(tracker, permits, model)
   }
 
   model
@@ -177,27 +322,136 @@ fn expect_agreement(steps: [Step]) -> Model {
 
 with lockout
 
-test "a tracker agrees with the model" (steps: List<Step>) { _ = expect_agreement(steps) }
-
-fn repair(point: Part, tag: Bool) -> List<Step> {
-  [:de_energize(point), :lock(point, tag), :test_dead(point)]
-}
-
-// Generated steps soon leave the plant too damaged for a permit, so these favor repairs.
-test "a tracker agrees with the model through a long shift" {
-  var rng = random.new(each(0..10)), steps = List<Step>()
-  for _ in 0..200 {
-    point = points[rng.below(points.size)]
-    steps.append(match rng.below(8) {
-      0 => [:energize(point), :refresh]
-      1 => [:test_live(point)]
-      2 => [:release(point, true), :release(point, false)]
-      3 => List.filled_by(50, pick => Step.close(u8(pick)))
-      4 | 5 => [:issue(:pump)]
-      else => points.filter(_ => rng.below(4) > 0).flat_map(part => repair(part, rng.below(2) == 0))
+fn station_reports() -> List<Report> {
+  with Controllers = lockout.pump_station() {
+    Controller.all.map(controller => {
+      :report(report) = Controllers.read(controller.name) else panic("the station is online")
+      report
     })
   }
+}
 
-  model = expect_agreement(steps)
+// The pump station, and a fan that has its own breaker off the main one.
+const station_parts: List<(Controller, Name, Kind)> = [
+  (:power, :grid, :source),
+  (:power, :main, :breaker),
+  (:power, :feeder, :breaker),
+  (:power, :branch, :breaker),
+  (:power, :fan, :equipment),
+  (:water, :tank, :source),
+  (:water, :inlet, :valve),
+  (:water, :pump, :equipment),
+  (:water, :bleed, :vent),
+]
+
+// It begins with active permits, since few lists of steps would get that far by themselves.
+const opening: List<Step> = [
+  :lock(:main, :ana),
+  :test_dead(:main),
+  :lock(:inlet, :ana),
+  :test_dead(:inlet),
+  :issue(:pump),
+  :change(:describe(:power, :branch, :breaker)),
+  :change(:describe(:power, :fan, :equipment)),
+  :change(:link(:power, :main, :branch)),
+  :change(:link(:power, :branch, :fan)),
+  :issue(:fan),
+]
+
+test "a tracker agrees with the model" (steps: List<Step>) {
+  _ = expect_agreement(station_reports(), opening + steps)
+}
+
+// A denser plant has too many paths to list.
+type Links = List<(Name, Name)> where it.size <= 12
+
+test "a tracker agrees with the model on any small plant" (
+  kinds: [Kind; 9],
+  links: Links,
+  is_isolated: [Bool; 9],
+  steps: List<Step>,
+) {
+  var setup = links.map(((from, to)) => Step.change(:link(:water, from, to)))
+  for at, name in Name.all {
+    setup.push(:change(:describe(Controller.all[at % 2], name, kinds[at])))
+  }
+
+  setup.push(:refresh)
+  for at, name in Name.all {
+    if is_isolated[at] { setup.append([:lock(name, :ana), :test_dead(name)]) }
+  }
+
+  empty = Report { parts: [], links: [] }
+  _ = expect_agreement([empty, empty], setup + Name.all.map(name => Step.issue(name)) + steps)
+}
+
+// Does one kind of damage to the plant, and returns the changes that do it and that undo it.
+fn damage(edit rng: random.Rng) -> (List<Change>, List<Change>) {
+  (owner, name, kind) = station_parts[rng.below(station_parts.size)]
+  other = Controller.all[1 - Int(owner)]
+  new_kind = Kind.all[rng.below(Kind.all.size)]
+  match rng.below(7) {
+    0 => ([:energize(name)], [:de_energize(name)])
+    1 => ([:forget(owner, name)], [:describe(owner, name, kind)])
+    2 => ([:describe(owner, name, new_kind)], [:describe(owner, name, kind)])
+    3 => ([:describe(other, name, new_kind)], [:forget(other, name)])
+    4 => ([:link(owner, name, :fan)], [:unlink(name, :fan), :link(:power, :branch, :fan)])
+    5 => ([:unlink(:main, :branch)], [:link(owner, :main, :branch)])
+    else => ([:energize(name), :go_offline(other)], [:de_energize(name), :come_online(other)])
+  }
+}
+
+fn work(edit rng: random.Rng) -> List<Step> {
+  points: List<Name> = [:main, :feeder, :inlet, :bleed, :branch]
+  point = points[rng.below(points.size)]
+  tag = Tag.all[rng.below(2)]
+  match rng.below(10) {
+    0 => [:test_live(point)]
+    1 => [:release(point, :ana), :release(point, :bo), :test_dead(point)]
+    2 => List.filled_by(30, pick => Step.close(u8(pick)))
+    3 => [:close(u8(rng.below(256)))]
+    4 => [:refresh_cut_short(point)]
+    5 | 6 => [:issue(:pump), :issue(:fan), :issue(point)]
+    else => points.filter(_ => rng.below(4) > 0).flat_map(p => [Step.lock(p, tag), :test_dead(p)])
+  }
+}
+
+// Generated steps soon leave the plant too damaged for a permit, so here the damage gets undone.
+fn long_shift(seed: Int) -> Model {
+  var rng = random.new(seed), steps = copy opening
+  for _ in 0..70 {
+    (harm, repair) = damage(edit rng)
+    steps.append(work(edit rng) + harm.map(change => Step.change(change)))
+    steps.append(work(edit rng) + [:refresh] + repair.map(change => Step.change(change)))
+    steps.append(work(edit rng))
+  }
+
+  expect_agreement(station_reports(), steps)
+}
+
+test "a tracker agrees with the model through a long shift" {
+  model = long_shift(each(0..10))
   expect model.permits.size > 3 and model.permits.any(permit => not permit.is_open)
+}
+
+test "a long shift meets every kind of refusal and suspension" {
+  model = long_shift(10)
+  reasons = model.permits.flat_map(permit => permit.reasons)
+  expect reasons.any(reason => reason is :lost_verification(_))
+  expect reasons.any(reason => reason is :bypassed(_))
+  expect reasons.has(:equipment_not_reported)
+  expect Set.of(model.refusals.map(refusal => kind_of(refusal))).size == 10
+}
+
+table kind_of(refusal: Refusal) -> Int {
+  :no_answer(_)       => 0
+  :not_a_point(_)     => 1
+  :tag_in_use(_, _)   => 2
+  :no_such_lock(_, _) => 3
+  :not_locked(_)      => 4
+  :still_energized(_) => 5
+  :not_equipment(_)   => 6
+  :not_isolated(_)    => 7
+  :lock_in_use(_, _)  => 8
+  :permit_not_open    => 9
 }
