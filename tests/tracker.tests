@@ -1,6 +1,6 @@
 // These see the package, and its fakes, as its users do.
 
-import lockout { Controllers, Link, Part, Permit, Report, Suspension, Tracker }
+import lockout { Controllers, Link, Part, Permit, Refusal, Report, Suspension, Tracker }
 import sim
 import tasks
 
@@ -176,4 +176,28 @@ test "closing one of many permits leaves the others open, with their locks" {
     expect tracker.open_permits().size == later.size - at and tracker.is_active(oldest)
     expect tracker.release_lock("main", "ana") fails :lock_in_use("main", [1])
   }
+}
+
+test "each refusal and suspension prints as a sentence that names what's wrong" {
+  refusals: List<(Refusal, Text)> = [
+    (:no_answer(["power", "water"]), "no answer from power, water"),
+    (:not_a_point("pump"), "pump isn't reported as an isolation point"),
+    (:tag_in_use("main", "ana"), "main already has a lock tagged ana"),
+    (:no_such_lock("main", "ana"), "main has no lock tagged ana"),
+    (:not_locked("main"), "main has to be locked before it's tested dead"),
+    (:still_energized("main"), "main is reported as energized"),
+    (:not_equipment("main"), "main isn't reported as equipment"),
+    (:not_isolated(["tank", "pump"]), "no verified isolation on the path tank - pump"),
+    (:lock_in_use("main", [1, 3]), "main is held by open permits: 1, 3"),
+    (:permit_not_open, "the permit is closed, or came from another tracker"),
+  ]
+
+  suspensions: List<(Suspension, Text)> = [
+    (:lost_verification("main"), "main has lost its verification"),
+    (:bypassed(["tank", "pump"]), "energy can get round the locks by tank - pump"),
+    (:equipment_not_reported, "the equipment is no longer reported"),
+  ]
+
+  for (refusal, sentence) in refusals { expect "{refusal}" == sentence }
+  for (reason, sentence) in suspensions { expect "{reason}" == sentence }
 }
