@@ -89,6 +89,12 @@ pub fn Tracker.new(controllers: [Str]) -> Tracker fails Refusal uses Controllers
       and every i, name in controllers { result.controllers[i] == name }
   }
 
+  // The id is all that tells this tracker's permits from another's.
+  claim if succeeds {
+    any Random.bytes(size) returned bytes { size == 16 and result.id == uuid.v4(bytes) }
+  }
+
+  // Every controller answered, so it doesn't matter which reports are given as the earlier ones.
   claim if succeeds { result.has_read(result.reports) }
   claim if succeeds {
     result.register.entries.is_empty()
@@ -249,7 +255,7 @@ pub fn Tracker.close(edit self, permit: Permit) fails Refusal {
   claim succeeds == ((old self).entry(permit) is not none)
   claim @entry(permit) is none
 
-  // Every other permit is left as it was, and so are the locks.
+  // Every other permit is left as it was.
   claim identical(
     @register.entries,
     (old @register.entries).filter(entry => @number_of(permit) != entry.number),
