@@ -9,7 +9,7 @@
 
 ## Rules that must always hold
 1. Nobody gets a permit unless every path from every energy source to the equipment crosses a point that's locked and tested dead.
-2. No lock comes off while an open permit relies on it, even a suspended permit.
+2. No lock comes off while an open permit relies on it, even a suspended permit. A permit stays open until it is itself closed.
 3. When a point is reported re-energized, it loses its verification, and every permit that relied on it is suspended.
 4. No permit stays active once energy is known to have a way round its locks, and a suspended permit never becomes active again.
 5. The check for cut paths agrees with a plain enumeration of the paths, on every graph.

@@ -57,21 +57,28 @@ test "a re-energized feeder stops the work" with lockout {
 The other changes are `:de_energize`, `:add_link`, `:set_report`, `:go_offline` and `:come_online`. `Controllers.apply_after(10m, change)` makes one later, while your tool is running.
 
 ## What's proved
-- A permit is issued exactly when every controller has just answered, the equipment is in their reports, and every path to it from a source crosses a verified point. The graph has exactly the parts and links that were reported.
+- A permit is issued exactly when every controller has just answered, the equipment is in their reports, and every path to it from a source crosses a verified point.
+- The graph has exactly the parts and links that were reported, and its sources are exactly those that NOTES.md lists. A report that's cut short only adds to that controller's last one.
 - The check for cut paths ends on every graph, and says "cut" exactly when no path is open. A path that it names is a real one, and is open.
-- Every point that an open permit relies on has a lock, and a release is refused exactly when that lock isn't there or an open permit relies on its point.
-- Only a dead test verifies a point. One that's reported as energized, or tested live, loses its verification, and every permit that relies on it is suspended.
-- While a permit is active, its own points are verified, and cut every path in the plant as it was last read. A reading or a live test suspends only the permits for which that's no longer so, or whose equipment is no longer reported.
-- A permit's equipment and points never change, and one that's suspended or closed never becomes active again.
+- A permit stays open until it is itself closed. Its equipment and points never change, and one that's suspended or closed never becomes active again.
+- Every point that an open permit relies on has a lock, and a release is refused exactly when that lock isn't there or an open permit relies on its point. Only `apply_lock` and `release_lock` change the locks, and only the one that's named.
+- Only a dead test verifies a point, and it does so exactly when every controller has just answered, and the point is locked, still reported as a point, and not reported as energized. A live test stands until then.
+- A point that's reported as energized, or tested live, loses its verification, and every permit that relies on it is suspended.
+- While a permit is active, its own points are verified, and cut every path in the plant as it was last read. It's suspended only when that's no longer so, or its equipment is no longer reported. The reason that it gives was true then, and never changes.
+- A permit means nothing to a tracker with another id, and each id is made from 16 random bytes.
+- `entry`, `is_active`, `open_permits` and `lock_tags` show what's recorded.
 
-The compiler rejects code that makes its own `Permit`, or copies a `Tracker`.
+The compiler rejects a user's code that makes or opens a `Permit`, or copies a `Tracker`. It also checks that this package gives out permits only by `issue` and `open_permits`. test/misuse.sh tries each misuse from a separate project, and fails if a new public function returns a permit or a tracker.
 
-These are only tested:
-- that a permit relies on just the nearest verified points
-- that a tracker rejects another's permits, which it tells apart by a random id
-- which reason a refusal or a suspension gives
-- that a part that's undescribed or disputed counts as a source
-- that `apply_lock` and `release_lock` pass the right lock to the proved rules, and what `lock_tags` and `open_permits` list
+**Where the proofs stop**
+- They take the controllers' reports and the staff's records as true, and know nothing of what happens between two readings.
+- They're about calls that return. A provider that panics ends the call, and one that never finishes holds it up.
+- Two trackers are only very unlikely to draw the same id.
+- One check is left for run time, which is that a permit's number doesn't overflow 64 bits.
+
+**Only tested**
+- that a permit relies on the nearest verified point in each direction, and on no others
+- which reason a refusal gives, which of several true reasons a suspension gives, and how each is worded
 - the scripted controllers
 
-The tests also compare the check with an enumeration of paths, on every graph of four parts and on generated ones of seven, and compare a whole tracker with a plain model. NOTES.md has the open questions, and the finer rules.
+The tests also compare the check with an enumeration of paths, on every graph of four parts and on generated ones of seven. They compare a whole tracker with a plain model on plants of up to nine parts, where controllers go silent or disagree, and parts and links come, go and change. NOTES.md has the open questions, and the finer rules.
