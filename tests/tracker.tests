@@ -62,6 +62,17 @@ test "scripted changes happen at their times, in whatever order they were given"
   }
 }
 
+test "a point that's energized for a moment between two refreshes suspends its permit" {
+  var tracker = isolated_at(["feeder", "inlet"])
+  permit = tracker.issue("pump")
+  Controllers.apply_after(10m, :energize("feeder"))
+  Controllers.apply_after(11m, :de_energize("feeder"))
+  _ = tasks.sleep(20m)
+  tracker.refresh()
+  expect tracker.entry(permit)?.suspension == :lost_verification("feeder")
+  expect tracker.record_dead("feeder") succeeds
+}
+
 test "a permit holds its locks from when it's issued until it's closed" {
   var tracker = isolated_at(["feeder", "inlet", "bleed"])
   permit = tracker.issue("pump")
