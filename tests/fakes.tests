@@ -79,6 +79,57 @@ test "changes that are due together happen in the order they were given, and onl
   expect report_of("east") == east(false)
 }
 
+type Side = east | west
+type Event = energize | de_energize | describe(Side, Bool) | go_offline(Side) | come_online(Side)
+
+fn Side.report(self, is_tie_live: Bool) -> Report {
+  if self == :east { east(is_tie_live) } else { west(is_tie_live) }
+}
+
+table change_for(event: Event) -> Change {
+  :energize                => :energize("tie")
+  :de_energize             => :de_energize("tie")
+  :describe(side, is_live) => :set_report(side.name, side.report(is_live))
+  :go_offline(side)        => :go_offline(side.name)
+  :come_online(side)       => :come_online(side.name)
+}
+
+// Whether the tie is energized, as this side has it, once the event is over.
+fn Side.is_live_after(self, event: Event, was_live: Bool) -> Bool {
+  match event {
+    :energize => true
+    :de_energize => false
+    :describe(side, is_live) => if side == self { is_live } else { was_live }
+    :go_offline(_) | :come_online(_) => was_live
+  }
+}
+
+test "each controller reports a part that's energized, or has become so since its last report" (
+  rounds: List<(List<Event>, Side)>,
+  is_delayed: Bool,
+) {
+  // Each state that each side has had, from the one at its last report on.
+  var histories: List<List<Bool>> = [[false], [false]]
+  for (events, reader) in rounds {
+    for event in events {
+      change = change_for(event)
+      if is_delayed { Controllers.apply_after(1s, change) } else { Controllers.apply(change) }
+      for at, side in Side.all {
+        edit history = histories[at]
+        history.push(side.is_live_after(event, history[history.size - 1]))
+      }
+    }
+
+    _ = tasks.sleep(1s)
+    report = report_of(reader.name) else continue
+    edit history = histories[Int(reader)]
+    is_live = history[history.size - 1]
+    has_risen = history.find(false) is some(dead_at) and history[dead_at..].has(true)
+    expect report == reader.report(is_live or has_risen)
+    history = [is_live]
+  }
+}
+
 test "tasks that script and read at the same time lose no change" {
   links = ["a", "b", "c"].map(name => Link { from: name, to: "tie" })
   simulate(only: [], () => {
