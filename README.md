@@ -54,7 +54,7 @@ test "a re-energized feeder stops the work" with lockout {
 }
 ```
 
-The other changes are `:de_energize`, `:add_link`, `:set_report`, `:go_offline` and `:come_online`. `Controllers.apply_after(10m, change)` makes one later, while your tool is running.
+The other changes are `:de_energize`, `:add_link`, `:set_report`, `:go_offline` and `:come_online`. `Controllers.apply_after(10m, change)` makes one later, while your tool is running. Like a real provider, they show a part that became energized in the next report, even if it has been de-energized since.
 
 ## What's proved
 - A permit is issued exactly when every controller has just answered, the equipment is in their reports, and every path to it from a source crosses a verified point.

@@ -10,8 +10,11 @@ pub type Change =
   | go_offline(Text)
   | come_online(Text)
 
+// As the port asks, a part that becomes energized is shown so in its controller's next report, even
+// if it has been de-energized since.
 pub shared type ScriptedControllers {
   reports: Map<Text, Report>,
+  newly_energized: Map<Text, Set<Text>> = Map(),  // By controller, since its last report.
   offline: Set<Text> = Set(),
   script: List<(MonotonicTime, Change)> = [],  // In order of time.
 }
@@ -40,7 +43,14 @@ pub ScriptedControllers is Controllers {
   fn read(edit self, controller: Str) -> Controllers.read {
     @catch_up()
     if @offline.has(controller) { return :offline }
-    if @reports.get(controller) is some(report) { :report(report) } else { :offline }
+    var report = @reports.get(controller) else return :offline
+    if @newly_energized.swap_remove(controller) is some(names) {
+      for edit part in report.parts {
+        if names.has(part.name) { part.is_energized = true }
+      }
+    }
+
+    :report(report)
   }
 }
 
@@ -56,7 +66,7 @@ fn ScriptedControllers.catch_up(edit self) {
       }
       :set_report(controller, report) => {
         @require_known(controller)
-        @reports[controller] = report
+        @set_report(controller, report)
       }
       :go_offline(controller) => {
         @require_known(controller)
@@ -71,17 +81,28 @@ fn ScriptedControllers.catch_up(edit self) {
 }
 
 fn ScriptedControllers.set_energized(edit self, name: Str, is_energized: Bool) {
-  var is_found = false
-  for _, edit report in @reports {
-    for edit part in report.parts {
-      if part.name == name {
-        part.is_energized = is_energized
-        is_found = true
-      }
-    }
+  if not @reports.any((_, report) => report.parts.any(part => part.name == name)) {
+    panic("the script names a part that no controller reports")
   }
 
-  if not is_found { panic("the script names a part that no controller reports") }
+  for controller in @reports.keys() {
+    var report = @reports[controller]
+    for edit part in report.parts {
+      if part.name == name { part.is_energized = is_energized }
+    }
+
+    @set_report(controller, report)
+  }
+}
+
+fn ScriptedControllers.set_report(edit self, controller: Str, take report: Report) {
+  names = energized_names(report).difference(energized_names(@reports[controller]))
+  @newly_energized.get_or_insert(controller, Set()).add_all(names)
+  @reports[controller] = report
+}
+
+fn energized_names(report: Report) -> Set<Text> {
+  Set.of(report.parts.filter(part => part.is_energized).map(part => part.name))
 }
 
 fn ScriptedControllers.require_known(self, controller: Str) {

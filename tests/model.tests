@@ -37,8 +37,9 @@ data ModelPermit {
 }
 
 data Model {
-  actual: List<Report>,  // What each controller would report now.
-  known: List<Report>,   // What each has said, as of the last reading.
+  actual: List<Report>,                     // What each controller would report now.
+  known: List<Report>,                      // What each has said, as of the last reading.
+  pulses: Set<(Controller, Text)> = Set(),  // The parts energized since that controller's report.
   offline: Set<Controller> = Set(),
   locks: Set<(Name, Tag)> = Set(),
   verified: Set<Name> = Set(),
@@ -130,6 +131,11 @@ fn Model.read_controllers(edit self, cut_short: Report? = none) -> List<Text> {
       silent.push(controller.name)
     } else {
       @known[at] = @actual[at]
+      for edit part in @known[at].parts {
+        if @pulses.has((controller, part.name)) { part.is_energized = true }
+      }
+
+      @pulses.retain(pulse => pulse.0 != controller)
     }
   }
 
@@ -211,9 +217,11 @@ fn Model.change_plant(edit self, change: Change) {
     :energize(name) | :de_energize(name) => {
       if not @actual.any(report => report.parts.any(part => part.name == name.name)) { return }
       is_energized = change is :energize(_)
-      for edit report in @actual {
-        for edit part in report.parts {
-          if part.name == name.name { part.is_energized = is_energized }
+      for at, controller in Controller.all {
+        for edit part in @actual[at].parts {
+          if part.name != name.name { continue }
+          if is_energized and not part.is_energized { @pulses.add((controller, part.name)) }
+          part.is_energized = is_energized
         }
       }
 
@@ -390,13 +398,14 @@ fn damage(edit rng: random.Rng) -> (List<Change>, List<Change>) {
   (owner, name, kind) = station_parts[rng.below(station_parts.size)]
   other = Controller.all[1 - Int(owner)]
   new_kind = Kind.all[rng.below(Kind.all.size)]
-  match rng.below(7) {
+  match rng.below(8) {
     0 => ([:energize(name)], [:de_energize(name)])
     1 => ([:forget(owner, name)], [:describe(owner, name, kind)])
     2 => ([:describe(owner, name, new_kind)], [:describe(owner, name, kind)])
     3 => ([:describe(other, name, new_kind)], [:forget(other, name)])
     4 => ([:link(owner, name, :fan)], [:unlink(name, :fan), :link(:power, :branch, :fan)])
     5 => ([:unlink(:main, :branch)], [:link(owner, :main, :branch)])
+    6 => ([:energize(name), :de_energize(name)], [])
     else => ([:energize(name), :go_offline(other)], [:de_energize(name), :come_online(other)])
   }
 }
