@@ -179,6 +179,13 @@ test "a change panics if it misspells a part or a controller, whether it's made 
   expect panics(changes_naming("Tie", "West")[at], delay)
 }
 
+test "naming a controller twice panics, and doesn't lose one of its reports" {
+  sim.allow_panics(1)
+  expect tasks.isolated(() => {
+    _ = ScriptedControllers([("east", east()), ("west", west()), ("west", east())])
+  }) fails _
+}
+
 test "the pump station is as it's drawn" with Controllers = lockout.pump_station() {
   reports = ["power", "water"].filter_map(name => report_of(name))
   expect reports.map(report => report.links.map(link => "{link.from}-{link.to}").join(" "))
