@@ -186,6 +186,21 @@ test "naming a controller twice panics, and doesn't lose one of its reports" {
   }) fails _
 }
 
+test "every report that's given is served, unless two have one name" (given: List<(Side, Report)>) {
+  sim.allow_panics(1)
+  reports = given.map(((side, report)) => (Text(side.name), report))
+  served: List<Report>? = tasks.isolated(() => {
+    with Controllers = ScriptedControllers(reports) {
+      reports.filter_map(((name, _)) => report_of(name))
+    }
+  }) catch _ {
+    none
+  }
+
+  has_repeat = Set.of(given.map(pair => pair.0)).size < given.size
+  expect served == if has_repeat { none } else { some(given.map(pair => pair.1)) }
+}
+
 test "the pump station is as it's drawn" with Controllers = lockout.pump_station() {
   reports = ["power", "water"].filter_map(name => report_of(name))
   expect reports.map(report => report.links.map(link => "{link.from}-{link.to}").join(" "))
