@@ -19,9 +19,12 @@ pub shared type ScriptedControllers {
   script: List<(MonotonicTime, Change)> = [],  // In order of time.
 }
 
-// Takes each controller's name and its first report. Any other controller is offline.
+// Takes each controller's name and its first report. Any other controller is offline. It panics if
+// a name is repeated, since part of the plant would be lost.
 pub fn ScriptedControllers.new(reports: [(Text, Report)]) -> ScriptedControllers {
-  ScriptedControllers { reports: Map.of_pairs(copy reports) }
+  by_controller = Map.of_pairs(copy reports)
+  if by_controller.size < reports.size { panic("the script names a controller twice") }
+  ScriptedControllers { reports: by_controller }
 }
 
 // Makes a change now. It panics if the part or the controller doesn't exist, since a test with a
