@@ -6,6 +6,14 @@ import lockout { Controllers, Kind, Link, Part, Report, Tracker }
 const fan_count = 3_000
 const permit_count = 200
 
+// How the fans are fed, and whether another vent is locked out before each permit is issued.
+table Layout      | unit_count: Int | is_in_line: Bool | has_vents: Bool {
+  bus             | 1               | false            | false
+  line            | 1               | true             | false
+  several_units   | 3               | false            | false
+  growing_lockout | 2               | true             | true
+}
+
 type Site { report: Report }
 
 Site is Controllers {
@@ -17,16 +25,32 @@ fn attach(edit report: Report, name: Str, kind: Kind, supply: Str) {
   report.links.push(Link { from: supply, to: name })
 }
 
-fn unit_report() -> Report {
+// The fans are dealt out to the units in turn, so permits in a row are in different units.
+fn report_for(layout: Layout) -> Report {
   var report = Report {
     parts: [Part { name: "grid", kind: :source, is_energized: true }],
     links: [],
   }
 
-  attach(edit report, "main", :breaker, "grid")
-  attach(edit report, "fan 0", :equipment, "main")
-  for n in 1..fan_count { attach(edit report, "fan {n}", :equipment, "fan 0") }
+  units = layout.unit_count
+  for n in 0..fan_count {
+    if n < units {
+      attach(edit report, "main {n}", :breaker, "grid")
+      attach(edit report, "fan {n}", :equipment, "main {n}")
+    } else {
+      supply = if layout.is_in_line { n - units } else { n % units }
+      attach(edit report, "fan {n}", :equipment, "fan {supply}")
+    }
+
+    if n < permit_count { attach(edit report, "vent {n}", :vent, "fan {n}") }
+  }
+
   report
+}
+
+fn lock_out(edit tracker: Tracker, point: Str) {
+  tracker.apply_lock(point, "ana")
+  tracker.record_dead(point)
 }
 
 // Takes the best of several, so that a busy machine doesn't decide it.
@@ -41,17 +65,28 @@ fn refresh_time(edit tracker: Tracker) -> Duration {
   best
 }
 
-fn main() {
-  with Controllers = Site { report: unit_report() } {
-    var tracker = Tracker(["site"])
-    tracker.apply_lock("main", "ana")
-    tracker.record_dead("main")
-    _ = tracker.issue("fan 0")
-    with_one = refresh_time(edit tracker)
+fn stays_quick(layout: Layout) -> Bool {
+  var tracker = Tracker(["site"])
+  for unit in 0..layout.unit_count { lock_out(edit tracker, "main {unit}") }
+  _ = tracker.issue("fan 0")
+  with_one = refresh_time(edit tracker)
 
-    for n in 1..permit_count { _ = tracker.issue("fan {n}") }
-    with_all = refresh_time(edit tracker)
-    Console.print("{with_one} with one permit, {with_all} with {permit_count}")
-    if with_all > with_one * 8 { panic("a refresh shouldn't search the unit for each permit") }
+  for n in 1..permit_count {
+    if layout.has_vents { lock_out(edit tracker, "vent {n}") }
+    _ = tracker.issue("fan {n}")
+  }
+
+  with_all = refresh_time(edit tracker)
+  Console.print("{layout}: {with_one} with one permit, {with_all} with {permit_count}")
+  with_all <= with_one * 8 and tracker.open_permits().all(permit => tracker.is_active(permit))
+}
+
+fn main() {
+  slow = Layout.all.filter(layout => {
+    with Controllers = Site { report: report_for(layout) } { not stays_quick(layout) }
+  })
+
+  if not slow.is_empty() {
+    panic("every permit should be active, and a refresh still quick")
   }
 }
