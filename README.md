@@ -39,7 +39,7 @@ A call that's refused fails with a `Refusal`, which prints as a sentence.
 - **A tracker doesn't poll by itself.** Call `refresh` as often as your plant needs, and then look at the open permits. Do that even if it failed, since it still acts on the controllers that answered.
 - **It knows only what it reads.** If a point is energized for a moment between two reads, have your provider report it as energized in the second.
 - **It's in memory, and belongs to one task.** Nothing survives a restart.
-- **A refresh rebuilds the graph,** and searches inside the locks of each active permit. That takes about 0.15 s for 200,000 parts and a few permits.
+- **A refresh rebuilds the graph,** and searches inside the locks of the active permits. Those behind the same locks share one search, unless energy has got in and each needs a path of its own. That takes about 0.15 s for 200,000 parts.
 
 ## Testing your tool
 In a .tests file, `with lockout` provides scripted controllers for a small pump station, which lockout.fakes draws. For a plant of your own, write `with Controllers = lockout.ScriptedControllers([("name", report)])`.

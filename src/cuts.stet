@@ -2,9 +2,10 @@
 
 import ./plant { Plant }
 
-// `cut` has the nearest isolation in each direction from the equipment, and those alone cut every
-// path. `open` has a path that crosses no isolation, from its source to the equipment.
-pub type Finding = cut(Set<Text>) | open(List<Text>)
+// `cut` has the nearest isolation in each direction from the equipment, and the zone of parts that
+// they enclose. Those alone cut every path into it. `open` has a path that crosses no isolation,
+// from its source to the equipment.
+pub type Finding = cut(nearest: Set<Text>, zone: Set<Text>) | open(List<Text>)
 
 // A part that the search has reached, and the position of the one that it came from.
 data Visit { name: Text, parent: Size }
@@ -12,9 +13,11 @@ data Visit { name: Text, parent: Size }
 // Searches outward from the equipment, breadth first, and stops at each isolation.
 pub fn examine(plant: Plant, isolations: Set<Text>, equipment: Str) -> Finding {
   claim terminates
-  claim (result is :cut(_)) == is_cut(plant, isolations, equipment)
-  claim if result is :cut(nearest) {
-    isolations.has_all(nearest) and is_cut(plant, nearest, equipment)
+  claim (result is :cut(_, _)) == is_cut(plant, isolations, equipment)
+  claim if result is :cut(nearest, zone) {
+    isolations.has_all(nearest)
+      and zone.has(equipment)
+      and every name in zone { is_cut(plant, nearest, name) }
   }
 
   claim if result is :open(path) {
@@ -66,8 +69,11 @@ pub fn examine(plant: Plant, isolations: Set<Text>, equipment: Str) -> Finding {
     at += 1
   }
 
-  proof contained_zone_is_cut(plant, nearest, seen, equipment)
-  :cut(nearest)
+  prove every name in seen { is_cut(plant, nearest, name) } by {
+    contained_zone_is_cut(plant, nearest, seen, name)
+  }
+
+  :cut(nearest, seen)
 }
 
 fn path_back(

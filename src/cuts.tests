@@ -18,8 +18,10 @@ test "a route that's left open is named, from the source on" {
 }
 
 test "a cut has the nearest isolation in each direction" {
-  expect examine(ring(), names(["main", "east", "west"]), "pump") == :cut(names(["east", "west"]))
-  expect examine(ring(), names(["main", "outlet"]), "pump") == :cut(names(["main", "outlet"]))
+  expect examine(ring(), names(["main", "east", "west"]), "pump")
+    == :cut(names(["east", "west"]), names(["east", "west", "pump", "outlet"]))
+  expect examine(ring(), names(["main", "outlet"]), "pump")
+    == :cut(names(["main", "outlet"]), names(["main", "east", "west", "pump", "outlet"]))
 }
 
 // A graph of numbered parts, for the plain enumeration. It shares no code with the search.
@@ -64,7 +66,7 @@ fn expect_agreement(graph: Graph) {
 
   match examine(plant, isolations, "0") {
     :open(path) => expect open_paths.has(path)
-    :cut(nearest) => {
+    :cut(nearest, _) => {
       expect open_paths.is_empty() and isolations.has_all(nearest)
       expect paths.all(path => path.any(name => nearest.has(name)))
     }

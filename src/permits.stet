@@ -2,6 +2,7 @@
 
 import ./cuts
 import ./plant { Plant }
+import ./surveys { Survey }
 
 // `bypassed` holds a path from a source to the equipment that crosses none of the permit's points.
 pub type Suspension = lost_verification(Text) | bypassed(List<Text>) | equipment_not_reported
@@ -40,27 +41,26 @@ spec fn is_true_of(reason: Suspension, entry: Entry, plant: Plant, verified: Set
 }
 
 // Other permits' points don't count here, since their locks can come off while this one is open.
-internal fn Entry.hazard(self, plant: Plant, verified: Set<Text>) -> Suspension? {
-  claim (result is none) == is_protected(self, plant, verified)
-  claim if result is some(reason) { is_true_of(reason, self, plant, verified) }
+internal fn Entry.hazard(self, edit survey: Survey, verified: Set<Text>) -> Suspension? {
+  claim identical(survey.plant, old survey.plant)
+  claim (result is none) == is_protected(self, survey.plant, verified)
+  claim if result is some(reason) { is_true_of(reason, self, survey.plant, verified) }
 
   for point in @points {
     if not verified.has(point) { return :lost_verification(point) }
   }
 
-  if not plant.equipment.has(@equipment) { return :equipment_not_reported }
-  match cuts.examine(plant, @points, @equipment) {
-    :cut(_) => none
-    :open(path) => :bypassed(path)
-  }
+  if not survey.plant.equipment.has(@equipment) { return :equipment_not_reported }
+  :bypassed(try survey.open_path(@points, @equipment))
 }
 
 internal fn suspend_unprotected(edit entries: List<Entry>, plant: Plant, verified: Set<Text>) {
   claim are_reviewed(old entries, entries, plant, verified)
 
+  var survey = Survey(plant)
   for at in 0..entries.size {
     if entries[at].suspension is none {
-      entries[at].suspension = entries[at].hazard(plant, verified)
+      entries[at].suspension = entries[at].hazard(edit survey, verified)
     }
   }
 }

@@ -156,7 +156,7 @@ pub fn Register.issue(edit self, equipment: Str) -> Int fails Refusal {
 
   if not @plant.equipment.has(equipment) { fail :not_equipment(equipment) }
   points = match cuts.examine(@plant, @verified, equipment) {
-    :cut(nearest) => nearest
+    :cut(nearest, _) => nearest
     :open(path) => fail :not_isolated(path)
   }
 
