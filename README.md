@@ -60,6 +60,7 @@ The other changes are `:de_energize`, `:add_link`, `:set_report`, `:go_offline` 
 - A permit is issued exactly when every controller has just answered, the equipment is in their reports, and every path to it from a source crosses a verified point.
 - The graph has exactly the parts and links that were reported, and its sources are exactly those that NOTES.md lists. A report that's cut short only adds to that controller's last one.
 - The check for cut paths ends on every graph, and says "cut" exactly when no path is open. A path that it names is a real one, and is open.
+- A permit relies on just the verified points that can be reached from its equipment, when it's issued, without passing another.
 - A permit stays open until it is itself closed. Its equipment and points never change, and one that's suspended or closed never becomes active again.
 - Every point that an open permit relies on has a lock, and a release is refused exactly when that lock isn't there or an open permit relies on its point. Only `apply_lock` and `release_lock` change the locks, and only the one that's named.
 - Only a dead test verifies a point, and it does so exactly when every controller has just answered, and the point is locked, still reported as a point, and not reported as energized. A live test stands until then.
@@ -77,7 +78,6 @@ The compiler rejects a user's code that makes or opens a `Permit`, or copies a `
 - One check is left for run time, which is that a permit's number doesn't overflow 64 bits.
 
 **Only tested**
-- that a permit relies on the nearest verified point in each direction, and on no others
 - which reason a refusal gives, which of several true reasons a suspension gives, and how each is worded
 - the scripted controllers
 

@@ -235,6 +235,12 @@ pub fn Tracker.issue(edit self, equipment: Str) -> Permit fails Refusal uses Con
     @is_active(result) and @entry(result)?.equipment == equipment
   }
 
+  // It holds every lock that's next to the work, and none that has nothing to do with it.
+  claim if succeeds {
+    @entry(result) is some(entry)
+      and cuts.are_nearest(entry.points, @register.plant, @register.verified, equipment)
+  }
+
   // It opens just one permit, which no earlier one can be taken for.
   claim @register.entries.size == old @register.entries.size + if succeeds { 1 } else { 0 }
   claim if succeeds {

@@ -20,6 +20,7 @@ pub fn examine(plant: Plant, isolations: Set<Text>, equipment: Str) -> Finding {
       and every name in zone { is_cut(plant, nearest, name) }
   }
 
+  claim if result is :cut(nearest, _) { are_nearest(nearest, plant, isolations, equipment) }
   claim if result is :open(path) {
     is_supply_path(plant, path, equipment) and not crosses(path, isolations)
   }
@@ -42,6 +43,13 @@ pub fn examine(plant: Plant, isolations: Set<Text>, equipment: Str) -> Finding {
 
     // Once this holds of every visit, energy has no way in but through an isolation.
     invariant every i in 0..at { is_contained(plant, nearest, seen, visits[i].name) }
+
+    // The search stops at the isolations that it reaches, and nowhere else.
+    invariant every i in 0..at {
+      isolations.has(visits[i].name) == nearest.has(visits[i].name)
+    }
+
+    invariant seen.has_all(nearest)
 
     name = visits[at].name
     if isolations.has(name) {
@@ -71,6 +79,17 @@ pub fn examine(plant: Plant, isolations: Set<Text>, equipment: Str) -> Finding {
 
   prove every name in seen { is_cut(plant, nearest, name) } by {
     contained_zone_is_cut(plant, nearest, seen, name)
+  }
+
+  // Each visit can be reached, by way of its parents, and no clear route leads anywhere else.
+  prove every i, visit in visits { is_reachable(plant, isolations, equipment, visit.name) } by {
+    route_is_clear(plant, isolations, visits, equipment, i)
+  }
+
+  prove every route: List<Text> {
+    if is_clear_route(plant, isolations, equipment, route) { seen.has(route[route.size - 1]) }
+  } by {
+    route_stays_inside(plant, isolations, nearest, seen, equipment, route, route.size - 1)
   }
 
   :cut(nearest, seen)
@@ -117,6 +136,31 @@ pub spec fn is_supply_path(plant: Plant, path: [Text], equipment: Str) -> Bool {
 
 pub spec fn crosses(path: [Text], isolations: Set<Text>) -> Bool {
   any name in path { isolations.has(name) }
+}
+
+// They're just the isolations that can be reached from the equipment without passing another.
+pub spec fn are_nearest(
+  points: Set<Text>,
+  plant: Plant,
+  isolations: Set<Text>,
+  equipment: Str,
+) -> Bool {
+  every name: Text {
+    points.has(name) == (isolations.has(name) and is_reachable(plant, isolations, equipment, name))
+  }
+}
+
+spec fn is_reachable(plant: Plant, isolations: Set<Text>, equipment: Str, name: Str) -> Bool {
+  any route: List<Text> {
+    is_clear_route(plant, isolations, equipment, route) and route[route.size - 1] == name
+  }
+}
+
+// It leads out from the equipment, and has no isolation before its end.
+spec fn is_clear_route(plant: Plant, isolations: Set<Text>, equipment: Str, route: [Text]) -> Bool {
+  route.size > 0 and route[0] == equipment and every i in 1..route.size {
+    plant.is_linked(route[i - 1], route[i]) and not isolations.has(route[i - 1])
+  }
 }
 
 // The visits form a tree that's rooted at the equipment, with isolations only at its leaves.
@@ -168,5 +212,49 @@ proof fn entering_crosses(
 
   if step > 0 and not isolations.has(path[step]) {
     entering_crosses(plant, isolations, zone, path, step - 1)
+  }
+}
+
+spec fn route_to(visits: [Visit], at: Int) -> List<Text> {
+  decreases at
+
+  visit = visits.get(at) else return []
+  if visit.parent < at { route_to(visits, visit.parent) + [visit.name] } else { [visit.name] }
+}
+
+proof fn route_is_clear(
+  plant: Plant,
+  isolations: Set<Text>,
+  visits: [Visit],
+  equipment: Str,
+  at: Int,
+) {
+  require leads_back(plant, isolations, visits, equipment) and 0 <= at < visits.size
+  claim is_clear_route(plant, isolations, equipment, route_to(visits, at))
+  claim route_to(visits, at).last() == visits[at].name and route_to(visits, at).size <= at + 1
+  decreases at
+
+  if at > 0 {
+    route_is_clear(plant, isolations, visits, equipment, visits[at].parent)
+  }
+}
+
+proof fn route_stays_inside(
+  plant: Plant,
+  isolations: Set<Text>,
+  nearest: Set<Text>,
+  zone: Set<Text>,
+  equipment: Str,
+  route: [Text],
+  step: Int,
+) {
+  require zone.has(equipment) and every name in zone { is_contained(plant, nearest, zone, name) }
+  require isolations.has_all(nearest)
+  require is_clear_route(plant, isolations, equipment, route) and 0 <= step < route.size
+  claim zone.has(route[step])
+  decreases step
+
+  if step > 0 {
+    route_stays_inside(plant, isolations, nearest, zone, equipment, route, step - 1)
   }
 }

@@ -152,6 +152,7 @@ pub fn Register.issue(edit self, equipment: Str) -> Int fails Refusal {
       and entry.number == result
       and entry.equipment == equipment
       and entry.suspension is none
+      and cuts.are_nearest(entry.points, @plant, @verified, equipment)
   }
 
   if not @plant.equipment.has(equipment) { fail :not_equipment(equipment) }
