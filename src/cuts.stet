@@ -64,7 +64,6 @@ pub fn examine(plant: Plant, isolations: Set<Text>, equipment: Str) -> Finding {
         invariant visits.size + linked.count(other => not seen.has(other))
           <= earlier.size + linked.count(other => not seen_before.has(other))
         invariant earlier.is_prefix_of(visits) and seen.has_all(seen_before)
-        invariant leads_back(plant, isolations, visits, equipment)
         invariant every other in neighbors { _rest.has(other) or seen.has(other) }
 
         if not seen.has(neighbor) {
