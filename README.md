@@ -37,7 +37,8 @@ Your program provides the `Controllers` port, whose `read(controller)` returns t
 A call that's refused fails with a `Refusal`, which prints as a sentence.
 
 - **A tracker doesn't poll by itself.** Call `refresh` as often as your plant needs, and then look at the open permits. Do that even if it failed, since it still acts on the controllers that answered.
-- **It knows only what it reads.** If a point is energized for a moment between two reads, have your provider report it as energized in the second.
+- **It knows only what it reads.** If a point is energized for a moment between two reads, have your provider report it as energized in the second. If that read ends with no report, keep it for the next.
+- **Allow 5 seconds for each controller.** They're read in turn, so if your own deadline is shorter, one that hangs keeps those after it from being read. They're all named as silent.
 - **It's in memory, and belongs to one task.** Nothing survives a restart.
 - **A refresh rebuilds the graph,** and searches inside the locks of the active permits. Those behind the same locks share one search, unless energy has got in and each needs a path of its own. That takes about 0.15 s for 200,000 parts.
 

@@ -32,6 +32,7 @@ claim never uses serials.seal except [Tracker.issue, Tracker.open_permits]
 
 // The program that uses this package provides these. A tracker only knows what it's told here, so
 // if a point was energized for a moment between two reads, the second should report it energized.
+// Keep that until a read returns it in a report, since even a late report is acted on.
 pub port Controllers {
   read(controller: Str) within 5s -> report(Report) | offline
 }
@@ -115,7 +116,8 @@ pub fn Tracker.new(controllers: [Str]) -> Tracker fails Refusal uses Controllers
 }
 
 // Reads every controller. If some don't answer, it still acts on the others' reports before it
-// fails, so that one broken controller can't hide a re-energized point.
+// fails, so that one broken controller can't hide a re-energized point. That needs the caller to
+// allow each one its 5 seconds, since a deadline or a cancel leaves the rest unread.
 pub fn Tracker.refresh(edit self) fails Refusal uses Controllers {
   claim @has_read(old @reports)
   claim succeeds == all_answered()

@@ -174,6 +174,45 @@ test "what a report that's cut short leaves out still stands" {
   expect tracker.is_active(permit)
 }
 
+// The power controller takes this long, and the water controller answers at once.
+type SlowPower { delay: Duration }
+
+SlowPower is Controllers {
+  fn read(self, controller: Str) -> Controllers.read {
+    if controller == "power" {
+      _ = tasks.sleep(@delay)
+      return :report(Report { parts: [], links: [] })
+    }
+
+    :report(Report { parts: [Part { name: "inlet", kind: :valve, is_energized: true }], links: [] })
+  }
+}
+
+test "a controller has five seconds to answer, and one that hangs doesn't hide the next" {
+  sim.set_max_delay(0ms)
+  var tracker = isolated_at(["feeder", "inlet"])
+  delay = each(5s - 1ms, 5s + 1ms, 1h)
+  start = Clock.monotonic()
+  with Controllers = SlowPower { delay } {
+    if delay < 5s {
+      expect tracker.refresh() succeeds
+    } else {
+      expect tracker.refresh() fails :no_answer(["power"])
+    }
+  }
+
+  expect Clock.monotonic() - start == min(delay, 5s) and not tracker.is_verified("inlet")
+}
+
+test "a controller that the caller's deadline leaves unread is named as silent" {
+  var tracker = isolated_at(["feeder", "inlet"])
+  with Controllers = SlowPower { delay: 1h } {
+    _ = tasks.within(4s, () => {
+      expect tracker.refresh() fails :no_answer(["power", "water"])
+    })
+  }
+}
+
 test "closing one of many permits leaves the others open, with their locks" {
   var tracker = isolated_at(["main", "inlet"])
   oldest = tracker.issue("pump")
