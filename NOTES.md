@@ -1,10 +1,13 @@
 # Notes
 
 ## Open questions about the spec
+- **Should a link that drops out of the reports count as removed?** It does, at once. So if a controller restarts and answers with an empty report, its supply vanishes, and the equipment gets a permit with that supply unlocked. A misspelled name in a link has the same effect. The alternative is to keep each link until staff confirm that it's gone, and to refuse equipment that has no links.
+- **Can staff record energy found on equipment?** No. `record_live` takes only a name that's reported as a point, so finding the pump itself live suspends nothing. And if a point that tested live is later reported as equipment, nothing can clear that test. The alternative is to take live tests on any part, with a way to clear them that needs no lock.
 - **Does energy flow both ways along a link?** The spec doesn't say. It's taken to, since a panel can be back-fed and a line can flow backward. So an outlet valve needs a lock too, if there's a source beyond it.
-- **Which locks does a permit rely on?** Those at the nearest verified point in each direction from the equipment, when it's issued. Of two verified points in a row, the farther one can be released. If double isolation has to be enforced, this has to change.
+- **Which locks does a permit rely on?** Those at the nearest verified point in each direction from the equipment, when it's issued. Of two verified points in a row, the farther one can be released, even once the permit is suspended and that point is all that protects its crew. If double isolation has to be enforced, this has to change.
 - **Does a vent cut a path?** It's taken to be an isolation point like a breaker or a valve. So a controller should report a bleed, which doesn't block its line, as a branch off the line and not as a step along it.
-- **Should a silent controller suspend permits?** It doesn't. Its last report stands, and no permit is issued until it answers.
+- **Should a silent controller suspend permits?** It doesn't. Its last report stands, and no permit is issued until it answers. So if a point is energized and dead again while its controller is silent, or the one reply that said so is lost, the point stays verified and its permits active. The alternative is that its points lose their verification, which would stop work at every dropped reply.
+- **How old may a reading be?** There's no limit. Controllers are read in turn, so with ten slow ones the first report can be 45 seconds old when a permit is issued. Reading them all at once would limit that to 5 seconds, but every provider would have to take calls from several tasks.
 - **Can a suspended permit be resumed?** No. The planner asks for a new one, and closes the old one.
 
 ## Rules that must always hold

@@ -74,12 +74,13 @@ The compiler rejects a user's code that makes or opens a `Permit`, or copies a `
 
 **Where the proofs stop**
 - They take the controllers' reports and the staff's records as true, and know nothing of what happens between two readings.
-- They're about calls that return. A provider that panics ends the call, and one that never finishes holds it up.
-- Two trackers are only very unlikely to draw the same id.
+- They're about calls that return. A provider that panics ends the task, and the tracker's records go with it. One that never finishes holds up the call.
+- Two trackers are only very unlikely to draw the same id. If your program provides a `Random` that repeats itself, they can, and then each takes the other's permits for its own.
 - One check is left for run time, which is that a permit's number doesn't overflow 64 bits.
 
 **Only tested**
 - which reason a refusal gives, which of several true reasons a suspension gives, and how each is worded
+- that a controller has 5 seconds to answer, and that a refresh stays quick with many permits
 - the scripted controllers
 
 The tests also compare the check with an enumeration of paths, on every graph of four parts and on generated ones of seven. They compare a whole tracker with a plain model on plants of up to nine parts, where controllers go silent or disagree, and parts and links come, go and change. NOTES.md has the open questions, and the finer rules.
