@@ -213,6 +213,31 @@ test "a controller that the caller's deadline leaves unread is named as silent" 
   }
 }
 
+fn report_of(controller: Str) -> Report {
+  :report(report) = Controllers.read(controller) else panic("the controller is online")
+  report
+}
+
+test "a supply that drops out of a report still has to be locked out" {
+  var tracker = isolated_at(["inlet"])
+  power = report_of("power")
+  Controllers.apply(:set_report("power", Report { parts: [], links: [] }))
+  expect tracker.issue("pump") fails :not_isolated(["feeder", "pump"])
+
+  Controllers.apply(:set_report("power", power))
+  tracker.refresh()
+  tracker.apply_lock("feeder", "ana")
+  tracker.record_dead("feeder")
+  permit = tracker.issue("pump")
+  expect tracker.entry(permit)?.points == Set.of([Text("feeder"), Text("inlet")])
+}
+
+test "a link that only a cut-short report showed still counts after a whole one" {
+  var tracker = isolated_at(["feeder", "inlet"])
+  refresh_slowly(edit tracker, Report { parts: [], links: [Link { from: "tank", to: "pump" }] })
+  expect tracker.issue("pump") fails :not_isolated(["tank", "pump"])
+}
+
 test "closing one of many permits leaves the others open, with their locks" {
   var tracker = isolated_at(["main", "inlet"])
   oldest = tracker.issue("pump")
