@@ -54,6 +54,13 @@ pub unique type Tracker {
   // A permit goes on meaning the same thing, and the same controllers go on being read.
   claim every method { @id == old @id and @controllers == old @controllers }
 
+  // A link that was ever reported goes on counting.
+  claim every method {
+    every a: Text, b: Text {
+      if (old @register.plant).is_linked(a, b) { @register.plant.is_linked(a, b) }
+    }
+  }
+
   // Only a dead test verifies a point.
   claim every method except [record_dead] { (old @register.verified).has_all(@register.verified) }
 

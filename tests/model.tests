@@ -39,6 +39,7 @@ data ModelPermit {
 data Model {
   actual: List<Report>,                     // What each controller would report now.
   known: List<Report>,                      // What each has said, as of the last reading.
+  links: Set<Link>,                         // Each one that any reading has shown.
   pulses: Set<(Controller, Text)> = Set(),  // The parts energized since that controller's report.
   offline: Set<Controller> = Set(),
   locks: Set<(Name, Tag)> = Set(),
@@ -85,7 +86,7 @@ fn Model.paths(self, start: [Name]) -> List<List<Name>> {
   last = start[start.size - 1]
   var paths: List<List<Name>> = [copy start]
   for next in Name.all {
-    if not start.has(next) and @known.any(report => report.links.any(l => joins(l, last, next))) {
+    if not start.has(next) and @links.any(link => joins(link, last, next)) {
       paths.append(@paths(start + [next]))
     }
   }
@@ -137,6 +138,8 @@ fn Model.read_controllers(edit self, cut_short: Report? = none) -> List<Text> {
 
       @pulses.retain(pulse => pulse.0 != controller)
     }
+
+    @links.extend(@known[at].links)
   }
 
   for name in Name.all {
@@ -301,7 +304,8 @@ fn expect_same_state(tracker: Tracker, permits: [Permit], model: Model) {
 
 // Starts from these reports, with every controller online.
 fn expect_agreement(reports: [Report], steps: [Step]) -> Model {
-  var model = Model { actual: copy reports, known: copy reports }
+  links = Set.of(reports.flat_map(report => report.links))
+  var model = Model { actual: copy reports, known: copy reports, links }
   model.publish_reports()
   for controller in Controller.all { model.change_plant(:come_online(controller)) }
 
