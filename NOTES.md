@@ -1,7 +1,6 @@
 # Notes
 
 ## Open questions about the spec
-- **Should a link that drops out of the reports count as removed?** It does, at once. So if a controller restarts and answers with an empty report, its supply vanishes, and the equipment gets a permit with that supply unlocked. A misspelled name in a link has the same effect. The alternative is to keep each link until staff confirm that it's gone, and to refuse equipment that has no links.
 - **Can staff record energy found on equipment?** No. `record_live` takes only a name that's reported as a point, so finding the pump itself live suspends nothing. And if a point that tested live is later reported as equipment, nothing can clear that test. The alternative is to take live tests on any part, with a way to clear them that needs no lock.
 - **Does energy flow both ways along a link?** The spec doesn't say. It's taken to, since a panel can be back-fed and a line can flow backward. So an outlet valve needs a lock too, if there's a source beyond it.
 - **Which locks does a permit rely on?** Those at the nearest verified point in each direction from the equipment, when it's issued. Of two verified points in a row, the farther one can be released, even once the permit is suspended and that point is all that protects its crew. If double isolation has to be enforced, this has to change.
@@ -17,9 +16,11 @@
 4. No permit stays active once energy is known to have a way round its locks, and a suspended permit never becomes active again.
 5. The check for cut paths agrees with a plain enumeration of the paths, on every graph.
 6. Nobody can forge a permit, or use one tracker's permit with another.
+7. A link that was ever reported goes on counting.
 
 ## Other rules
 - Besides the parts reported as sources, these count as sources: any part that a controller reports as energized, a point whose latest test was live, a name that's linked but that no controller describes, and one that's described both as a point and as equipment.
+- A link counts even if the only report that showed it was cut short. Parts are known only from the latest reports.
 - If controllers disagree on whether a part is energized, it is.
 - A live test needs no lock. It stands until the point is locked and tested dead, even if its locks come off first.
 - A point loses its verification when its last lock comes off, or when it's no longer reported as a point. It keeps its locks when it loses its verification.

@@ -54,12 +54,8 @@ pub unique type Tracker {
   // A permit goes on meaning the same thing, and the same controllers go on being read.
   claim every method { @id == old @id and @controllers == old @controllers }
 
-  // A link that was ever reported goes on counting.
-  claim every method {
-    every a: Text, b: Text {
-      if (old @register.plant).is_linked(a, b) { @register.plant.is_linked(a, b) }
-    }
-  }
+  // A link that was ever reported goes on counting, and no other does.
+  claim every method { @register.plant.adds_links(old @register.plant, @reports) }
 
   // Only a dead test verifies a point.
   claim every method except [record_dead] { (old @register.verified).has_all(@register.verified) }
@@ -104,6 +100,12 @@ pub fn Tracker.new(controllers: [Str]) -> Tracker fails Refusal uses Controllers
 
   // Every controller answered, so it doesn't matter which reports are given as the earlier ones.
   claim if succeeds { result.has_read(result.reports) }
+  claim if succeeds {
+    every a: Text, b: Text {
+      result.register.plant.is_linked(a, b) == plant.is_reported_link(result.reports, a, b)
+    }
+  }
+
   claim if succeeds {
     result.register.entries.is_empty()
       and result.register.locks.is_empty()

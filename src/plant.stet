@@ -35,32 +35,46 @@ pub type Plant {
   pub readonly points: Set<Text> = Set(),
   pub readonly equipment: Set<Text> = Set(),
   pub readonly energized: Set<Text> = Set(),
+
+  // Along every link that has been reported. A controller may drop one that's still there.
   pub readonly neighbors: Map<Text, Set<Text>> = Map(),
 
   // The points whose latest test found energy, whatever their controllers say.
   pub found_live: Set<Text> = Set(),
 }
 
-pub fn Plant.of(reports: [Report], take found_live: Set<Text> = Set()) -> Plant {
-  claim result.reflects(reports) and identical(result.found_live, old found_live)
+pub fn Plant.of(reports: [Report]) -> Plant {
+  claim result.reflects(reports) and result.found_live.is_empty()
+  claim every a: Text, b: Text { result.is_linked(a, b) == is_reported_link(reports, a, b) }
+
+  var plant = Plant {}
+  plant.observe(reports)
+  plant
+}
+
+// Takes in the latest report of every controller. They replace the parts, and add to the links.
+pub fn Plant.observe(edit self, reports: [Report]) {
+  claim @reflects(reports) and identical(@found_live, old @found_live)
+  claim @adds_links(old self, reports)
   claim every part in reports.flat_map(report => report.parts) {
-    if part.kind == :source or part.is_energized { result.is_source(part.name) }
+    if part.kind == :source or part.is_energized { @is_source(part.name) }
   }
 
   // The other claims are worded in terms of these two, so they're tied to the reports here.
-  claim every name: Text { result.is_point(name) == is_reported_point(reports, name) }
+  claim every name: Text { @is_point(name) == is_reported_point(reports, name) }
   claim every name: Text {
-    result.is_source(name) == ((old found_live).has(name) or not is_reported_dead(reports, name))
+    @is_source(name) == (@found_live.has(name) or not is_reported_dead(reports, name))
   }
 
   parts = reports.flat_map(report => report.parts)
-  Plant {
-    points: names_where(parts, part => part.kind is :breaker | :valve | :vent),
-    equipment: names_where(parts, part => part.kind == :equipment),
-    energized: names_where(parts, part => part.kind == :source or part.is_energized),
-    neighbors: neighbors_along(reports.flat_map(report => report.links)),
-    found_live,
-  }
+  @points = names_where(parts, part => part.kind is :breaker | :valve | :vent)
+  @equipment = names_where(parts, part => part.kind == :equipment)
+  @energized = names_where(parts, part => part.kind == :source or part.is_energized)
+  add_links(edit @neighbors, reports.flat_map(report => report.links))
+}
+
+pub spec fn is_reported_link(reports: [Report], a: Str, b: Str) -> Bool {
+  any link in reports.flat_map(report => report.links) { link.joins(a, b) }
 }
 
 // Some controller calls it a breaker, a valve or a vent, and none calls it equipment.
@@ -92,22 +106,21 @@ fn names_where(parts: [Part], matches: pure fn(Part) -> Bool) -> Set<Text> {
   Set.of(parts.filter(matches).map(part => part.name))
 }
 
-fn neighbors_along(links: [Link]) -> Map<Text, Set<Text>> {
+fn add_links(edit neighbors: Map<Text, Set<Text>>, links: [Link]) {
   claim every from: Text, to: Text {
-    is_neighbor(result, from, to) == any link in links { link.joins(from, to) }
+    is_neighbor(neighbors, from, to)
+      == (is_neighbor(old neighbors, from, to) or any link in links { link.joins(from, to) })
   }
 
-  var neighbors = Map<Text, Set<Text>>()
   for done, link in links {
     invariant every from: Text, to: Text {
-      is_neighbor(neighbors, from, to) == any i in 0..done { links[i].joins(from, to) }
+      is_neighbor(neighbors, from, to)
+        == (is_neighbor(old neighbors, from, to) or any i in 0..done { links[i].joins(from, to) })
     }
 
     neighbors.get_or_insert(link.from, Set()).add(link.to)
     neighbors.get_or_insert(link.to, Set()).add(link.from)
   }
-
-  neighbors
 }
 
 spec fn is_neighbor(neighbors: Map<Text, Set<Text>>, from: Str, to: Str) -> Bool {
@@ -130,12 +143,11 @@ pub fn Plant.is_source(self, name: Str) -> Bool {
   @energized.has(name) or @found_live.has(name) or @points.has(name) == @equipment.has(name)
 }
 
-// The plant has all that the reports say, and nothing else.
+// The plant has every link in the reports, and just the parts that they describe.
 pub spec fn Plant.reflects(self, reports: [Report]) -> Bool {
   parts = reports.flat_map(report => report.parts)
-  links = reports.flat_map(report => report.links)
-  has_links = every from: Text, to: Text {
-    @is_linked(from, to) == any link in links { link.joins(from, to) }
+  has_links = every a: Text, b: Text {
+    if is_reported_link(reports, a, b) { @is_linked(a, b) }
   }
 
   has_points = every name: Text {
@@ -154,6 +166,13 @@ pub spec fn Plant.reflects(self, reports: [Report]) -> Bool {
   }
 
   has_links and has_points and has_equipment and has_energy
+}
+
+// Its links are just those that it had before, and those in the reports.
+pub spec fn Plant.adds_links(self, before: Plant, reports: [Report]) -> Bool {
+  every a: Text, b: Text {
+    @is_linked(a, b) == (before.is_linked(a, b) or is_reported_link(reports, a, b))
+  }
 }
 
 // The plant is as it was before, apart from the result of a test at this point.

@@ -37,6 +37,10 @@ pub type Register {
 
 pub fn Register.new(reports: [Report]) -> Register {
   claim result.plant.reflects(reports) and result.plant.found_live.is_empty()
+  claim every a: Text, b: Text {
+    result.plant.is_linked(a, b) == plant.is_reported_link(reports, a, b)
+  }
+
   claim result.locks.is_empty() and result.verified.is_empty() and result.entries.is_empty()
 
   Register { plant: Plant.of(reports) }
@@ -45,6 +49,7 @@ pub fn Register.new(reports: [Report]) -> Register {
 // Takes in the latest report of every controller.
 pub fn Register.observe(edit self, reports: [Report]) {
   claim @plant.reflects(reports) and identical(@plant.found_live, old @plant.found_live)
+  claim @plant.adds_links(old @plant, reports)
   claim identical(@locks, old @locks) and @last_number == old @last_number
   claim every point: Text {
     @verified.has(point)
@@ -53,9 +58,8 @@ pub fn Register.observe(edit self, reports: [Report]) {
 
   claim permits.are_reviewed(old @entries, @entries, @plant, @verified)
 
-  plant = Plant.of(reports, @plant.found_live)
-  @verified.retain(point => plant.is_point(point) and not plant.is_source(point))
-  @plant = plant
+  @plant.observe(reports)
+  @verified.retain(point => @plant.is_point(point) and not @plant.is_source(point))
   permits.suspend_unprotected(edit @entries, @plant, @verified)
 }
 
