@@ -21,6 +21,7 @@
 ## Other rules
 - Besides the parts reported as sources, these count as sources: any part that a controller reports as energized, a point whose latest test was live, a name that's linked but that no controller describes, and one that's described both as a point and as equipment.
 - A link counts even if the only report that showed it was cut short. Parts are known only from the latest reports.
+- Missing links are listed in the order, and the way round, that they were first reported. A silent controller's last report is still its latest, so its links aren't missing.
 - If controllers disagree on whether a part is energized, it is.
 - A live test needs no lock. It stands until the point is locked and tested dead, even if its locks come off first.
 - A point loses its verification when its last lock comes off, or when it's no longer reported as a point. It keeps its locks when it loses its verification.

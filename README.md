@@ -32,6 +32,7 @@ Your program provides the `Controllers` port, whose `read(controller)` returns t
 | `close(permit)` | Ends a permit, active or suspended. |
 | `is_active(permit)` | Says whether work may go on, as of the latest reading. |
 | `entry(permit)` | Gives an open permit's number, equipment, points and any reason for its suspension. |
+| `missing_links()` | Lists the links that count but are in no controller's latest report. It reads no controller. |
 | `open_permits()`, `is_verified(point)`, `lock_tags(point)` | Show what's recorded. |
 
 A call that's refused fails with a `Refusal`, which prints as a sentence.

@@ -120,6 +120,7 @@ pub fn Tracker.new(controllers: [Str]) -> Tracker fails Refusal uses Controllers
     reports,
   }
 
+  prove every a: Text, b: Text { not tracker.register.plant.is_linked(a, b) }
   tracker.refresh()
   tracker
 }
@@ -308,6 +309,13 @@ pub fn Tracker.open_permits(self) -> List<Permit> {
   claim every i, permit in result { identical(@entry(permit), some(@register.entries[i])) }
 
   @register.entries.map(entry => @permit(entry.number))
+}
+
+// The links that count but are in no controller's latest report. It reads no controller.
+pub fn Tracker.missing_links(self) -> List<Link> uses nothing {
+  claim @register.plant.are_missing(result, @reports)
+
+  @register.plant.missing_links(@reports)
 }
 
 pub fn Tracker.is_verified(self, point: Str) -> Bool { @register.verified.has(point) }

@@ -36,12 +36,16 @@ pub type Plant {
   pub readonly equipment: Set<Text> = Set(),
   pub readonly energized: Set<Text> = Set(),
 
-  // Along every link that has been reported. A controller may drop one that's still there.
+  // Every link that has been reported, as it first was. A controller may drop one that's still
+  // there.
+  pub readonly links: List<Link> = [],
   pub readonly neighbors: Map<Text, Set<Text>> = Map(),
 
   // The points whose latest test found energy, whatever their controllers say.
   pub found_live: Set<Text> = Set(),
 }
+  claim every a: Text, b: Text { is_neighbor(@neighbors, a, b) == has_link(@links, a, b) }
+  claim has_no_repeat(@links)
 
 pub fn Plant.of(reports: [Report]) -> Plant {
   claim result.reflects(reports) and result.found_live.is_empty()
@@ -70,11 +74,38 @@ pub fn Plant.observe(edit self, reports: [Report]) {
   @points = names_where(parts, part => part.kind is :breaker | :valve | :vent)
   @equipment = names_where(parts, part => part.kind == :equipment)
   @energized = names_where(parts, part => part.kind == :source or part.is_energized)
-  add_links(edit @neighbors, reports.flat_map(report => report.links))
+  add_links(edit @links, edit @neighbors, reports.flat_map(report => report.links))
+}
+
+// The links that count but are in none of the reports.
+pub fn Plant.missing_links(self, reports: [Report]) -> List<Link> {
+  claim @are_missing(result, reports)
+
+  reported = Set.of(reports.flat_map(report => report.links))
+  @links.filter(
+    link => not reported.has(link) and not reported.has(Link { from: link.to, to: link.from })
+  )
+}
+
+pub spec fn Plant.are_missing(self, links: [Link], reports: [Report]) -> Bool {
+  has_no_repeat(links) and every a: Text, b: Text {
+    has_link(links, a, b) == (@is_linked(a, b) and not is_reported_link(reports, a, b))
+  }
 }
 
 pub spec fn is_reported_link(reports: [Report], a: Str, b: Str) -> Bool {
-  any link in reports.flat_map(report => report.links) { link.joins(a, b) }
+  has_link(reports.flat_map(report => report.links), a, b)
+}
+
+spec fn has_link(links: [Link], a: Str, b: Str) -> Bool {
+  any link in links { link.joins(a, b) }
+}
+
+// No two of them join the same parts, whichever way round.
+spec fn has_no_repeat(links: [Link]) -> Bool {
+  every i, link in links {
+    every j in 0..i { not links[j].joins(link.from, link.to) }
+  }
 }
 
 // Some controller calls it a breaker, a valve or a vent, and none calls it equipment.
@@ -106,20 +137,27 @@ fn names_where(parts: [Part], matches: pure fn(Part) -> Bool) -> Set<Text> {
   Set.of(parts.filter(matches).map(part => part.name))
 }
 
-fn add_links(edit neighbors: Map<Text, Set<Text>>, links: [Link]) {
-  claim every from: Text, to: Text {
-    is_neighbor(neighbors, from, to)
-      == (is_neighbor(old neighbors, from, to) or any link in links { link.joins(from, to) })
+fn add_links(edit links: List<Link>, edit neighbors: Map<Text, Set<Text>>, reported: [Link]) {
+  proved require every a: Text, b: Text { is_neighbor(neighbors, a, b) == has_link(links, a, b) }
+  proved require has_no_repeat(links)
+  claim every a: Text, b: Text { is_neighbor(neighbors, a, b) == has_link(links, a, b) }
+  claim has_no_repeat(links)
+  claim every a: Text, b: Text {
+    is_neighbor(neighbors, a, b) == (is_neighbor(old neighbors, a, b) or has_link(reported, a, b))
   }
 
-  for done, link in links {
-    invariant every from: Text, to: Text {
-      is_neighbor(neighbors, from, to)
-        == (is_neighbor(old neighbors, from, to) or any i in 0..done { links[i].joins(from, to) })
+  for done, link in reported {
+    invariant every a: Text, b: Text { is_neighbor(neighbors, a, b) == has_link(links, a, b) }
+    invariant has_no_repeat(links)
+    invariant every a: Text, b: Text {
+      is_neighbor(neighbors, a, b)
+        == (is_neighbor(old neighbors, a, b) or any i in 0..done { reported[i].joins(a, b) })
     }
 
-    neighbors.get_or_insert(link.from, Set()).add(link.to)
-    neighbors.get_or_insert(link.to, Set()).add(link.from)
+    if neighbors.get_or_insert(link.from, Set()).add(link.to) {
+      neighbors.get_or_insert(link.to, Set()).add(link.from)
+      links.push(link)
+    }
   }
 }
 

@@ -79,6 +79,12 @@ fn Model.is_source(self, name: Name) -> Bool {
   @is_energized(name) or @found_live.has(name) or is_undescribed or is_disputed
 }
 
+fn Model.is_linked(self, a: Name, b: Name) -> Bool { @links.any(link => joins(link, a, b)) }
+
+fn Model.is_reported(self, a: Name, b: Name) -> Bool {
+  @known.any(report => report.links.any(link => joins(link, a, b)))
+}
+
 fn Model.is_locked(self, name: Name) -> Bool { @locks.any(lock => lock.0 == name) }
 
 // Every path that begins with `start` and visits no part twice.
@@ -86,9 +92,7 @@ fn Model.paths(self, start: [Name]) -> List<List<Name>> {
   last = start[start.size - 1]
   var paths: List<List<Name>> = [copy start]
   for next in Name.all {
-    if not start.has(next) and @links.any(link => joins(link, last, next)) {
-      paths.append(@paths(start + [next]))
-    }
+    if not start.has(next) and @is_linked(last, next) { paths.append(@paths(start + [next])) }
   }
 
   paths
@@ -288,6 +292,14 @@ fn expect_same_state(tracker: Tracker, permits: [Permit], model: Model) {
     expect tracker.is_verified(name.name) == model.verified.has(name)
     tags = Tag.all.filter(tag => model.locks.has((name, tag))).map(tag => Text(tag.name))
     expect tracker.lock_tags(name.name).sorted() == tags
+  }
+
+  missing = tracker.missing_links()
+  for at, a in Name.all {
+    for b in Name.all[at..] {
+      is_missing = model.is_linked(a, b) and not model.is_reported(a, b)
+      expect missing.count(link => joins(link, a, b)) == if is_missing { 1 } else { 0 }
+    }
   }
 
   listed = tracker.open_permits().map(permit => tracker.entry(permit)?.number)

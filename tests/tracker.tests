@@ -218,14 +218,21 @@ fn report_of(controller: Str) -> Report {
   report
 }
 
+fn missing_links(tracker: Tracker) -> List<Text> {
+  tracker.missing_links().map(link => "{link.from}-{link.to}")
+}
+
 test "a supply that drops out of a report still has to be locked out" {
   var tracker = isolated_at(["inlet"])
   power = report_of("power")
   Controllers.apply(:set_report("power", Report { parts: [], links: [] }))
   expect tracker.issue("pump") fails :not_isolated(["feeder", "pump"])
+  expect missing_links(tracker) == ["grid-main", "main-feeder", "feeder-pump"]
 
   Controllers.apply(:set_report("power", power))
+  expect missing_links(tracker).size == 3
   tracker.refresh()
+  expect missing_links(tracker) == []
   tracker.apply_lock("feeder", "ana")
   tracker.record_dead("feeder")
   permit = tracker.issue("pump")
@@ -236,6 +243,21 @@ test "a link that only a cut-short report showed still counts after a whole one"
   var tracker = isolated_at(["feeder", "inlet"])
   refresh_slowly(edit tracker, Report { parts: [], links: [Link { from: "tank", to: "pump" }] })
   expect tracker.issue("pump") fails :not_isolated(["tank", "pump"])
+}
+
+test "a link is missing only if nobody reports it either way round, and is listed once" {
+  var tracker = isolated_at([])
+  water = report_of("water")
+  Controllers.apply(:add_link("water", Link { from: "pump", to: "feeder" }))
+  Controllers.apply(:add_link("water", Link { from: "pump", to: "pump" }))
+  tracker.refresh()
+  Controllers.apply(:set_report("power", Report { parts: [], links: [] }))
+  tracker.refresh()
+  expect missing_links(tracker) == ["grid-main", "main-feeder"]
+
+  Controllers.apply(:set_report("water", water))
+  tracker.refresh()
+  expect missing_links(tracker) == ["grid-main", "main-feeder", "feeder-pump", "pump-pump"]
 }
 
 test "closing one of many permits leaves the others open, with their locks" {
