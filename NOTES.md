@@ -16,18 +16,19 @@
 4. No permit stays active once energy is known to have a way round its locks, and a suspended permit never becomes active again.
 5. The check for cut paths agrees with a plain enumeration of the paths, on every graph.
 6. Nobody can forge a permit, or use one tracker's permit with another.
-7. A link that was ever reported goes on counting.
+7. A link that was ever reported counts until staff confirm that it's gone.
 
 ## Other rules
 - Besides the parts reported as sources, these count as sources: any part that a controller reports as energized, a point whose latest test was live, a name that's linked but that no controller describes, and one that's described both as a point and as equipment.
 - A link counts even if the only report that showed it was cut short. Parts are known only from the latest reports.
 - Missing links are listed in the order, and the way round, that they were first reported. A silent controller's last report is still its latest, so its links aren't missing.
+- Confirming that a link is gone changes no permit's points and revives no permit. Its reading comes first, so the link can still suspend a permit then.
 - If controllers disagree on whether a part is energized, it is.
 - A live test needs no lock. It stands until the point is locked and tested dead, even if its locks come off first.
 - A point loses its verification when its last lock comes off, or when it's no longer reported as a point. It keeps its locks when it loses its verification.
 - A permit holds every lock on the points that it relies on, whoever applied it, and even if no source lies beyond the point.
 - A permit is suspended when a new link or source gets round its own points, even if another verified point cuts that path. It's also suspended if its equipment is no longer reported.
 - Permits are for equipment only, and one piece can have several. Equipment that no source is linked to gets a permit with no locks.
-- Controllers are read one after another, and each has 5 seconds to answer. While any is silent, a tracker can't start and dead tests are refused, as permits are. Locks, live tests and closing permits still work.
+- Controllers are read one after another, and each has 5 seconds to answer. While any is silent, a tracker can't start, and dead tests and confirmations that a link is gone are refused, as permits are. Locks, live tests and closing permits still work.
 - A controller whose report is cut short by a deadline or a cancel counts as silent. What it did say is added to its last report until a whole one arrives, so it can still suspend a permit.
 - Names and tags are compared exactly, so "Pump" and "pump" are different parts.

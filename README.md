@@ -33,14 +33,16 @@ Your program provides the `Controllers` port, whose `read(controller)` returns t
 | `is_active(permit)` | Says whether work may go on, as of the latest reading. |
 | `entry(permit)` | Gives an open permit's number, equipment, points and any reason for its suspension. |
 | `missing_links()` | Lists the links that count but are in no controller's latest report. It reads no controller. |
+| `confirm_link_gone(from, to)` | Refreshes, and stops counting a missing link, until it's reported again. Its ends can be in either order. |
 | `open_permits()`, `is_verified(point)`, `lock_tags(point)` | Show what's recorded. |
 
 A call that's refused fails with a `Refusal`, which prints as a sentence.
 
 - **A tracker doesn't poll by itself.** Call `refresh` as often as your plant needs, and then look at the open permits. Do that even if it failed, since it still acts on the controllers that answered.
 - **It knows only what it reads.** If a point is energized for a moment between two reads, have your provider report it as energized in the second. If that read ends with no report, keep it for the next.
+- **A link counts until staff confirm that it's gone,** since a controller that restarts may leave out a supply that's still there. If nobody now describes the part at its end, that part counts as a source. But nobody can know of a link that was never reported, or was always misspelled, so equipment can get a permit with such a supply unlocked.
 - **Allow 5 seconds for each controller.** They're read in turn, so if your own deadline is shorter, one that hangs keeps those after it from being read. They're all named as silent.
-- **It's in memory, and belongs to one task.** Nothing survives a restart.
+- **It's in memory, and belongs to one task.** Nothing survives a restart, so a new tracker knows none of an earlier one's missing links.
 - **A refresh rebuilds the graph,** and searches inside the locks of the active permits. Those behind the same locks share one search, unless energy has got in and each needs a path of its own. That takes about 0.15 s for 200,000 parts.
 
 ## Testing your tool

@@ -54,8 +54,10 @@ pub unique type Tracker {
   // A permit goes on meaning the same thing, and the same controllers go on being read.
   claim every method { @id == old @id and @controllers == old @controllers }
 
-  // A link that was ever reported goes on counting, and no other does.
-  claim every method { @register.plant.adds_links(old @register.plant, @reports) }
+  // A link that was ever reported counts until staff confirm that it's gone, and no other does.
+  claim every method except [confirm_link_gone] {
+    @register.plant.adds_links(old @register.plant, @reports)
+  }
 
   // Only a dead test verifies a point.
   claim every method except [record_dead] { (old @register.verified).has_all(@register.verified) }
@@ -65,7 +67,7 @@ pub unique type Tracker {
     every point: Text { @is_verified(point) == @keeps_verified(old self, point) }
   }
 
-  claim every method except [record_dead, close] {
+  claim every method except [record_dead, close, confirm_link_gone] {
     permits.are_reviewed(
       old @register.entries,
       @register.entries[..old @register.entries.size],
@@ -83,7 +85,9 @@ pub unique type Tracker {
     identical(@register.plant.found_live, old @register.plant.found_live)
   }
 
-  claim every method except [refresh, record_dead, issue] { @reports == old @reports }
+  claim every method except [refresh, record_dead, issue, confirm_link_gone] {
+    @reports == old @reports
+  }
 
 // Reads the controllers, which between them have to describe the whole plant.
 pub fn Tracker.new(controllers: [Str]) -> Tracker fails Refusal uses Controllers, Random {
@@ -154,6 +158,37 @@ pub fn Tracker.refresh(edit self) fails Refusal uses Controllers {
 
   @register.observe(@reports)
   if not silent.is_empty() { fail :no_answer(silent) }
+}
+
+// Records that a missing link is really gone, if a fresh reading agrees. Its ends can be given in
+// either order. It counts again if it's ever reported again.
+pub fn Tracker.confirm_link_gone(edit self, from: Str, to: Str) fails Refusal uses Controllers {
+  spec before = old @register.plant
+
+  claim @has_read(old @reports)
+  claim succeeds
+    == (all_answered()
+      and before.is_linked(from, to)
+      and not plant.is_reported_link(@reports, from, to))
+
+  // The reading comes first, and acts as any other does. Then just this one link is removed.
+  claim any as_read: plant.Plant {
+    as_read.adds_links(before, @reports)
+      and permits.are_reviewed(
+        old @register.entries,
+        @register.entries,
+        as_read,
+        @register.verified,
+      )
+      and if succeeds {
+        @register.plant.drops_link(as_read, from, to)
+      } else {
+        identical(@register.plant, as_read)
+      }
+  }
+
+  @refresh()
+  @register.confirm_link_gone(from, to, @reports)
 }
 
 // The tag tells this lock from any others on the same point.

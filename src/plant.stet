@@ -36,8 +36,8 @@ pub type Plant {
   pub readonly equipment: Set<Text> = Set(),
   pub readonly energized: Set<Text> = Set(),
 
-  // Every link that has been reported, as it first was. A controller may drop one that's still
-  // there.
+  // Every link that has been reported, and that staff haven't since confirmed is gone. The latest
+  // reports aren't enough, since a controller may drop a link that's still there.
   pub readonly links: List<Link> = [],
   pub readonly neighbors: Map<Text, Set<Text>> = Map(),
 
@@ -85,6 +85,14 @@ pub fn Plant.missing_links(self, reports: [Report]) -> List<Link> {
   @links.filter(
     link => not reported.has(link) and not reported.has(Link { from: link.to, to: link.from })
   )
+}
+
+pub fn Plant.remove_link(edit self, from: Str, to: Str) {
+  claim @drops_link(old self, from, to)
+
+  @links.retain(link => not link.joins(from, to))
+  if edit @neighbors.get(from) is some(names) { _ = names.swap_remove(to) }
+  if edit @neighbors.get(to) is some(names) { _ = names.swap_remove(from) }
 }
 
 pub spec fn Plant.are_missing(self, links: [Link], reports: [Report]) -> Bool {
@@ -165,7 +173,7 @@ spec fn is_neighbor(neighbors: Map<Text, Set<Text>>, from: Str, to: Str) -> Bool
   neighbors.get(from) is some(names) and names.has(to)
 }
 
-spec fn Link.joins(self, a: Str, b: Str) -> Bool {
+pub fn Link.joins(self, a: Str, b: Str) -> Bool {
   (@from == a and @to == b) or (@from == b and @to == a)
 }
 
@@ -211,6 +219,14 @@ pub spec fn Plant.adds_links(self, before: Plant, reports: [Report]) -> Bool {
   every a: Text, b: Text {
     @is_linked(a, b) == (before.is_linked(a, b) or is_reported_link(reports, a, b))
   }
+}
+
+// The plant is as it was before, apart from the link between these two parts.
+pub spec fn Plant.drops_link(self, before: Plant, from: Str, to: Str) -> Bool {
+  identical(self, Plant { ..before, links: @links, neighbors: @neighbors })
+    and every a: Text, b: Text {
+      @is_linked(a, b) == (before.is_linked(a, b) and not Link { from, to }.joins(a, b))
+    }
 }
 
 // The plant is as it was before, apart from the result of a test at this point.

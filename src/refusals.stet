@@ -10,6 +10,8 @@ pub type Refusal =
   | not_isolated(path: List<Text>)
   | lock_in_use(point: Text, permit_numbers: List<Int>)
   | permit_not_open
+  | link_still_reported(from: Text, to: Text)
+  | no_such_link(from: Text, to: Text)
 
 Refusal is Shown {
   fn text(self) -> Text {
@@ -25,6 +27,8 @@ Refusal is Shown {
       :lock_in_use(point, numbers) =>
         "{point} is held by open permits: {numbers.map(n => "{n}").join(", ")}"
       :permit_not_open => "the permit is closed, or came from another tracker"
+      :link_still_reported(from, to) => "the link {from} - {to} is still reported"
+      :no_such_link(from, to) => "there's no link {from} - {to}"
     }
   }
 }

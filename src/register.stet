@@ -63,6 +63,22 @@ pub fn Register.observe(edit self, reports: [Report]) {
   permits.suspend_unprotected(edit @entries, @plant, @verified)
 }
 
+// Takes the latest reports, since a link that's still in one of them isn't gone.
+pub fn Register.confirm_link_gone(edit self, from: Str, to: Str, reports: [Report]) fails Refusal {
+  claim succeeds
+    == ((old @plant).is_linked(from, to) and not plant.is_reported_link(reports, from, to))
+  claim if fails { identical(self, old self) }
+  claim identical(self, Register { ..old self, plant: @plant })
+  claim if succeeds { @plant.drops_link(old @plant, from, to) }
+
+  if reports.flat_map(report => report.links).any(link => link.joins(from, to)) {
+    fail :link_still_reported(from, to)
+  }
+
+  if not @plant.is_linked(from, to) { fail :no_such_link(from, to) }
+  @plant.remove_link(from, to)
+}
+
 pub fn Register.apply_lock(edit self, point: Str, tag: Str) fails Refusal {
   claim succeeds == (@plant.is_point(point) and not (old self).is_locked_by(point, tag))
   claim if fails { identical(self, old self) }

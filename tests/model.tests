@@ -15,6 +15,7 @@ type Step =
   | test_live(Name)
   | refresh
   | refresh_cut_short(Name)  // The first controller only has time to report this part.
+  | confirm_gone(Name, Name)
   | issue(Name)
   | close(u8)
   | change(Change)
@@ -39,7 +40,7 @@ data ModelPermit {
 data Model {
   actual: List<Report>,                     // What each controller would report now.
   known: List<Report>,                      // What each has said, as of the last reading.
-  links: Set<Link>,                         // Each one that any reading has shown.
+  links: Set<Link>,                         // Each one that was read, until it's confirmed gone.
   pulses: Set<(Controller, Text)> = Set(),  // The parts energized since that controller's report.
   offline: Set<Controller> = Set(),
   locks: Set<(Name, Tag)> = Set(),
@@ -163,7 +164,7 @@ fn Model.partial_report(self, name: Name) -> Report {
 
 // If the step should be refused, returns each refusal that would be right.
 fn Model.run(edit self, step: Step) -> List<Refusal> {
-  if step is :refresh | :test_dead(_) | :issue(_) {
+  if step is :refresh | :test_dead(_) | :confirm_gone(_, _) | :issue(_) {
     silent = @read_controllers()
     if not silent.is_empty() { return [:no_answer(silent)] }
   }
@@ -196,6 +197,11 @@ fn Model.run(edit self, step: Step) -> List<Refusal> {
     }
     :refresh => {}
     :refresh_cut_short(name) => return [:no_answer(@read_controllers(@partial_report(name)))]
+    :confirm_gone(a, b) => {
+      if @is_reported(a, b) { return [:link_still_reported(a.name, b.name)] }
+      if not @is_linked(a, b) { return [:no_such_link(a.name, b.name)] }
+      @links.retain(link => not joins(link, a, b))
+    }
     :issue(equipment) => {
       if not @is_equipment(equipment) { return [:not_equipment(equipment.name)] }
       open = @open_paths(equipment, @verified.keys())
@@ -281,6 +287,7 @@ fn run(edit tracker: Tracker, edit permits: List<Permit>, model: Model, step: St
       Controllers.read.answer_next(:cut_short(:report(model.partial_report(name))))
       tracker.refresh()
     }
+    :confirm_gone(a, b) => tracker.confirm_link_gone(a.name, b.name)
     :issue(equipment) => permits.push(tracker.issue(equipment.name))
     :close(pick) => if not permits.is_empty() { tracker.close(permits[Int(pick) % permits.size]) }
     :change(_) => {}
@@ -426,6 +433,13 @@ fn damage(edit rng: random.Rng) -> (List<Change>, List<Change>) {
   }
 }
 
+// Once a change to a link has been undone, staff try to confirm that the link is gone.
+table confirmation(change: Change) -> List<Step> {
+  :link(_, a, b) => [:confirm_gone(b, a), :confirm_gone(a, b)]
+  :unlink(a, b)  => [:confirm_gone(a, b)]
+  else           => []
+}
+
 fn work(edit rng: random.Rng) -> List<Step> {
   points: List<Name> = [:main, :feeder, :inlet, :bleed, :branch]
   point = points[rng.below(points.size)]
@@ -448,7 +462,7 @@ fn long_shift(seed: Int) -> Model {
     (harm, repair) = damage(edit rng)
     steps.append(work(edit rng) + harm.map(change => Step.change(change)))
     steps.append(work(edit rng) + [:refresh] + repair.map(change => Step.change(change)))
-    steps.append(work(edit rng))
+    steps.append(harm.flat_map(change => confirmation(change)) + work(edit rng))
   }
 
   expect_agreement(station_reports(), steps)
@@ -465,18 +479,20 @@ test "a long shift meets every kind of refusal and suspension" {
   expect reasons.any(reason => reason is :lost_verification(_))
   expect reasons.any(reason => reason is :bypassed(_))
   expect reasons.has(:equipment_not_reported)
-  expect Set.of(model.refusals.map(refusal => kind_of(refusal))).size == 10
+  expect Set.of(model.refusals.map(refusal => kind_of(refusal))).size == 12
 }
 
 table kind_of(refusal: Refusal) -> Int {
-  :no_answer(_)       => 0
-  :not_a_point(_)     => 1
-  :tag_in_use(_, _)   => 2
-  :no_such_lock(_, _) => 3
-  :not_locked(_)      => 4
-  :still_energized(_) => 5
-  :not_equipment(_)   => 6
-  :not_isolated(_)    => 7
-  :lock_in_use(_, _)  => 8
-  :permit_not_open    => 9
+  :no_answer(_)              => 0
+  :not_a_point(_)            => 1
+  :tag_in_use(_, _)          => 2
+  :no_such_lock(_, _)        => 3
+  :not_locked(_)             => 4
+  :still_energized(_)        => 5
+  :not_equipment(_)          => 6
+  :not_isolated(_)           => 7
+  :lock_in_use(_, _)         => 8
+  :permit_not_open           => 9
+  :link_still_reported(_, _) => 10
+  :no_such_link(_, _)        => 11
 }
