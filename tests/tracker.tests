@@ -325,6 +325,51 @@ test "confirming that a link is gone changes no permit's points, and revives no 
   expect tracker.release_lock("bleed", "ana") fails :lock_in_use("bleed", [1, 2])
 }
 
+test "equipment that's found live has no active permit, and gets none until it's tested dead" {
+  var tracker = isolated_at(["feeder", "inlet"])
+  first = tracker.issue("pump")
+  tracker.record_live("pump")
+  expect tracker.entry(first)?.suspension == :bypassed(["pump"])
+  expect tracker.issue("pump") fails :not_isolated(["pump"])
+  expect tracker.is_verified("feeder") and tracker.is_verified("inlet")
+
+  tracker.record_dead("pump")
+  expect not tracker.is_verified("pump")
+  expect tracker.apply_lock("pump", "ana") fails :not_a_point("pump")
+  second = tracker.issue("pump")
+  expect tracker.entry(second)?.number == 2
+  expect tracker.is_active(second) and not tracker.is_active(first)
+}
+
+// Replaces the controller's own description of the part.
+fn describe(controller: Str, part: Part) {
+  var report = report_of(controller)
+  report.parts.retain(other => other.name != part.name)
+  report.parts.push(part)
+  Controllers.apply(:set_report(controller, report))
+}
+
+test "a live test on a point that's later reported as equipment is cleared with no lock" {
+  var tracker = isolated_at(["feeder", "inlet"])
+  tracker.record_live("bleed")
+  describe("water", Part { name: "bleed", kind: :equipment, is_energized: false })
+  expect tracker.issue("pump") fails :not_isolated(["bleed", "pump"])
+  tracker.record_dead("bleed")
+  expect tracker.issue("pump") succeeds
+}
+
+test "a dead test on equipment that's refused leaves its live test standing" {
+  var tracker = isolated_at(["feeder", "inlet"])
+  tracker.record_live("pump")
+  Controllers.apply(:go_offline("power"))
+  expect tracker.record_dead("pump") fails :no_answer(["power"])
+  Controllers.apply(:come_online("power"))
+  Controllers.apply(:energize("pump"))
+  expect tracker.record_dead("pump") fails :still_energized("pump")
+  Controllers.apply(:de_energize("pump"))
+  expect tracker.issue("pump") fails :not_isolated(["pump"])
+}
+
 test "closing one of many permits leaves the others open, with their locks" {
   var tracker = isolated_at(["main", "inlet"])
   oldest = tracker.issue("pump")
