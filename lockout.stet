@@ -59,6 +59,11 @@ pub unique type Tracker {
     @register.plant.adds_links(old @register.plant, @reports)
   }
 
+  // Equipment that was found live has no active permit.
+  claim every entry in @register.entries {
+    if @register.plant.found_live.has(entry.equipment) { entry.suspension is not none }
+  }
+
   // Only a dead test verifies a point.
   claim every method except [record_dead] { (old @register.verified).has_all(@register.verified) }
 
@@ -247,6 +252,14 @@ pub fn Tracker.record_dead(edit self, point: Str) fails Refusal uses Controllers
       == (found_live.has(name) and not (succeeds and name == point))
   }
 
+  // Whatever the part is now reported as, staff have a way to clear a live test on it.
+  claim if all_answered() and not @register.plant.energized.has(point) {
+    if @register.plant.equipment.has(point)
+        or (@register.plant.points.has(point) and @register.is_locked(point)) {
+      not @register.plant.found_live.has(point)
+    }
+  }
+
   // The reading comes first, so a live test that this one clears still counts against a permit.
   claim permits.are_reviewed(
     old @register.entries,
@@ -266,6 +279,11 @@ pub fn Tracker.record_live(edit self, point: Str) fails Refusal {
   claim every name: Text {
     @register.plant.found_live.has(name)
       == ((old @register.plant.found_live).has(name) or (succeeds and name == point))
+  }
+
+  // Whatever the call answers, nobody goes on working on the part, or behind it.
+  claim every entry in @register.entries {
+    if entry.equipment == point or entry.points.has(point) { entry.suspension is not none }
   }
 
   @register.record_live(point)

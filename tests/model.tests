@@ -182,17 +182,17 @@ fn Model.run(edit self, step: Step) -> List<Refusal> {
       _ = @locks.swap_remove((point, tag))
       if not @is_locked(point) { _ = @verified.swap_remove(point) }
     }
-    :test_dead(point) => {
-      if not @is_point(point) { return [:not_a_point(point.name)] }
-      if not @is_locked(point) { return [:not_locked(point.name)] }
-      if @is_energized(point) { return [:still_energized(point.name)] }
-      _ = @found_live.swap_remove(point)
-      @verified.add(point)
+    :test_dead(name) => {
+      if not @can_isolate(name) and not @is_equipment(name) { return [:not_a_point(name.name)] }
+      if @is_point(name) and not @is_locked(name) { return [:not_locked(name.name)] }
+      if @is_energized(name) { return [:still_energized(name.name)] }
+      _ = @found_live.swap_remove(name)
+      if @is_point(name) { @verified.add(name) }
     }
-    :test_live(point) => {
-      if not @is_point(point) { return [:not_a_point(point.name)] }
-      @found_live.add(point)
-      _ = @verified.swap_remove(point)
+    :test_live(name) => {
+      if not @can_isolate(name) and not @is_equipment(name) { return [:not_a_point(name.name)] }
+      @found_live.add(name)
+      _ = @verified.swap_remove(name)
       @suspend_permits()
     }
     :refresh => {}
@@ -444,13 +444,15 @@ fn work(edit rng: random.Rng) -> List<Step> {
   points: List<Name> = [:main, :feeder, :inlet, :bleed, :branch]
   point = points[rng.below(points.size)]
   tag = Tag.all[rng.below(2)]
-  match rng.below(10) {
+  equipment: Name = if rng.below(2) == 0 { :pump } else { :fan }
+  match rng.below(11) {
     0 => [:test_live(point)]
     1 => [:release(point, :ana), :release(point, :bo), :test_dead(point)]
     2 => List.filled_by(30, pick => Step.close(u8(pick)))
     3 => [:close(u8(rng.below(256)))]
     4 => [:refresh_cut_short(point)]
     5 | 6 => [:issue(:pump), :issue(:fan), :issue(point)]
+    7 => [:test_live(equipment), :issue(equipment), :test_dead(equipment)]
     else => points.filter(_ => rng.below(4) > 0).flat_map(p => [Step.lock(p, tag), :test_dead(p)])
   }
 }
