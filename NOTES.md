@@ -1,7 +1,6 @@
 # Notes
 
 ## Open questions about the spec
-- **Can staff record energy found on equipment?** No. `record_live` takes only a name that's reported as a point, so finding the pump itself live suspends nothing. And if a point that tested live is later reported as equipment, nothing can clear that test. The alternative is to take live tests on any part, with a way to clear them that needs no lock.
 - **Does energy flow both ways along a link?** The spec doesn't say. It's taken to, since a panel can be back-fed and a line can flow backward. So an outlet valve needs a lock too, if there's a source beyond it.
 - **Which locks does a permit rely on?** Those at the nearest verified point in each direction from the equipment, when it's issued. Of two verified points in a row, the farther one can be released, even once the permit is suspended and that point is all that protects its crew. If double isolation has to be enforced, this has to change.
 - **Does a vent cut a path?** It's taken to be an isolation point like a breaker or a valve. So a controller should report a bleed, which doesn't block its line, as a branch off the line and not as a step along it.
@@ -17,14 +16,17 @@
 5. The check for cut paths agrees with a plain enumeration of the paths, on every graph.
 6. Nobody can forge a permit, or use one tracker's permit with another.
 7. A link that was ever reported counts until staff confirm that it's gone.
+8. Equipment that was found live has no active permit, and gets none until it's tested dead.
 
 ## Other rules
-- Besides the parts reported as sources, these count as sources: any part that a controller reports as energized, a point whose latest test was live, a name that's linked but that no controller describes, and one that's described both as a point and as equipment.
+- Besides the parts reported as sources, these count as sources: any part that a controller reports as energized, a part whose latest test was live, a name that's linked but that no controller describes, and one that's described both as a point and as equipment.
 - A link counts even if the only report that showed it was cut short. Parts are known only from the latest reports.
 - Missing links are listed in the order, and the way round, that they were first reported. A silent controller's last report is still its latest, so its links aren't missing.
 - Confirming that a link is gone changes no permit's points and revives no permit. Its reading comes first, so the link can still suspend a permit then.
 - If controllers disagree on whether a part is energized, it is.
-- A live test needs no lock. It stands until the point is locked and tested dead, even if its locks come off first.
+- A live test needs no lock. It stands until the part is tested dead, even if its locks come off first, or it's reported as something else.
+- A dead test on equipment verifies nothing, so equipment never cuts a path, and it can't be locked. A part that's described both as a point and as equipment is tested as equipment, and is still a source afterward.
+- A test on a name that's reported neither as a point nor as equipment is refused as `not_a_point`.
 - A point loses its verification when its last lock comes off, or when it's no longer reported as a point. It keeps its locks when it loses its verification.
 - A permit holds every lock on the points that it relies on, whoever applied it, and even if no source lies beyond the point.
 - A permit is suspended when a new link or source gets round its own points, even if another verified point cuts that path. It's also suspended if its equipment is no longer reported.

@@ -233,30 +233,33 @@ pub fn Tracker.release_lock(edit self, point: Str, tag: Str) fails Refusal {
   @register.release_lock(point, tag)
 }
 
-// Records that a locked point was tested dead, which verifies it if a fresh reading agrees.
-pub fn Tracker.record_dead(edit self, point: Str) fails Refusal uses Controllers {
+// Records that a part was tested dead, which clears any live test if a fresh reading agrees. A
+// point has to be locked, and is then verified. Equipment needs no lock, and is never verified.
+pub fn Tracker.record_dead(edit self, part: Str) fails Refusal uses Controllers {
   spec found_live = old @register.plant.found_live
 
   claim @has_read(old @reports)
   claim succeeds
     == (all_answered()
-      and @register.plant.is_point(point)
-      and @register.is_locked(point)
-      and not @register.plant.energized.has(point))
+      and (@register.plant.equipment.has(part)
+        or (@register.plant.is_point(part) and @register.is_locked(part)))
+      and not @register.plant.energized.has(part))
   claim every name: Text {
-    @is_verified(name) == ((succeeds and name == point) or @keeps_verified(old self, name))
+    @is_verified(name)
+      == ((succeeds and name == part and @register.plant.is_point(part))
+        or @keeps_verified(old self, name))
   }
 
   claim every name: Text {
     @register.plant.found_live.has(name)
-      == (found_live.has(name) and not (succeeds and name == point))
+      == (found_live.has(name) and not (succeeds and name == part))
   }
 
   // Whatever the part is now reported as, staff have a way to clear a live test on it.
-  claim if all_answered() and not @register.plant.energized.has(point) {
-    if @register.plant.equipment.has(point)
-        or (@register.plant.points.has(point) and @register.is_locked(point)) {
-      not @register.plant.found_live.has(point)
+  claim if all_answered() and not @register.plant.energized.has(part) {
+    if @register.plant.equipment.has(part)
+        or (@register.plant.points.has(part) and @register.is_locked(part)) {
+      not @register.plant.found_live.has(part)
     }
   }
 
@@ -269,24 +272,25 @@ pub fn Tracker.record_dead(edit self, point: Str) fails Refusal uses Controllers
   )
 
   @refresh()
-  @register.record_dead(point)
+  @register.record_dead(part)
 }
 
-// Records that a test found energy at a point. It takes effect at once, with no wait for a reading.
-pub fn Tracker.record_live(edit self, point: Str) fails Refusal {
-  claim succeeds == @register.plant.is_point(point)
-  claim if succeeds { not @is_verified(point) and @register.plant.is_source(point) }
+// Records that a test found energy on a point or on equipment. It takes effect at once, with no
+// wait for a reading.
+pub fn Tracker.record_live(edit self, part: Str) fails Refusal {
+  claim succeeds == (@register.plant.is_point(part) or @register.plant.equipment.has(part))
+  claim if succeeds { not @is_verified(part) and @register.plant.is_source(part) }
   claim every name: Text {
     @register.plant.found_live.has(name)
-      == ((old @register.plant.found_live).has(name) or (succeeds and name == point))
+      == ((old @register.plant.found_live).has(name) or (succeeds and name == part))
   }
 
   // Whatever the call answers, nobody goes on working on the part, or behind it.
   claim every entry in @register.entries {
-    if entry.equipment == point or entry.points.has(point) { entry.suspension is not none }
+    if entry.equipment == part or entry.points.has(part) { entry.suspension is not none }
   }
 
-  @register.record_live(point)
+  @register.record_live(part)
 }
 
 // Reads every controller, and issues a permit if verified points cut every path to the equipment.

@@ -121,6 +121,11 @@ fn path_back(
 
 // The rule itself. Every path from a source to the equipment crosses one of the isolations.
 pub spec fn is_cut(plant: Plant, isolations: Set<Text>, equipment: Str) -> Bool {
+  // A source is a path by itself, so no isolation further out can cut it off.
+  claim if result and plant.is_source(equipment) { isolations.has(equipment) } by {
+    prove is_supply_path(plant, [Text(equipment)], equipment)
+  }
+
   every path: List<Text> {
     if is_supply_path(plant, path, equipment) { crosses(path, isolations) }
   }

@@ -41,7 +41,7 @@ pub type Plant {
   pub readonly links: List<Link> = [],
   pub readonly neighbors: Map<Text, Set<Text>> = Map(),
 
-  // The points whose latest test found energy, whatever their controllers say.
+  // The parts whose latest test found energy, whatever their controllers say.
   pub found_live: Set<Text> = Set(),
 }
   claim every a: Text, b: Text { is_neighbor(@neighbors, a, b) == has_link(@links, a, b) }
@@ -183,6 +183,8 @@ pub fn Plant.is_linked(self, from: Str, to: Str) -> Bool {
 
 pub fn Plant.is_point(self, name: Str) -> Bool { @points.has(name) and not @equipment.has(name) }
 
+pub fn Plant.can_be_tested(self, name: Str) -> Bool { @points.has(name) or @equipment.has(name) }
+
 // Whether energy may come from this part. That's assumed of a part that no controller describes,
 // or that's described both as a point and as equipment, since nobody knows what it is.
 pub fn Plant.is_source(self, name: Str) -> Bool {
@@ -229,10 +231,10 @@ pub spec fn Plant.drops_link(self, before: Plant, from: Str, to: Str) -> Bool {
     }
 }
 
-// The plant is as it was before, apart from the result of a test at this point.
-pub spec fn Plant.records_test(self, before: Plant, point: Str, is_live: Bool) -> Bool {
+// The plant is as it was before, apart from the result of a test on this part.
+pub spec fn Plant.records_test(self, before: Plant, part: Str, is_live: Bool) -> Bool {
   identical(self, Plant { ..before, found_live: @found_live }) and every name: Text {
-    @found_live.has(name) == if name == point { is_live } else { before.found_live.has(name) }
+    @found_live.has(name) == if name == part { is_live } else { before.found_live.has(name) }
   }
 }
 

@@ -94,44 +94,45 @@ pub fn Register.apply_lock(edit self, point: Str, tag: Str) fails Refusal {
   @locks.get_or_insert(point, Set()).add(tag)
 }
 
-pub fn Register.record_dead(edit self, point: Str) fails Refusal {
+pub fn Register.record_dead(edit self, part: Str) fails Refusal {
   claim succeeds
-    == (@plant.is_point(point) and has_lock(@locks, point) and not @plant.energized.has(point))
+    == ((@plant.equipment.has(part) or (@plant.is_point(part) and has_lock(@locks, part)))
+      and not @plant.energized.has(part))
   claim if fails { identical(self, old self) }
   claim identical(self, Register { ..old self, plant: @plant, verified: @verified })
-  claim if succeeds { @plant.records_test(old @plant, point, false) }
+  claim if succeeds { @plant.records_test(old @plant, part, false) }
   claim if succeeds {
     every name: Text {
-      @verified.has(name) == ((old @verified).has(name) or name == point)
+      @verified.has(name) == ((old @verified).has(name) or (name == part and @plant.is_point(part)))
     }
   }
 
-  if not @plant.is_point(point) { fail :not_a_point(point) }
-  if not has_lock(@locks, point) { fail :not_locked(point) }
-  if @plant.energized.has(point) { fail :still_energized(point) }
-  _ = @plant.found_live.swap_remove(point)
-  @verified.add(point)
+  if not @plant.can_be_tested(part) { fail :not_a_point(part) }
+  if @plant.is_point(part) and not has_lock(@locks, part) { fail :not_locked(part) }
+  if @plant.energized.has(part) { fail :still_energized(part) }
+  _ = @plant.found_live.swap_remove(part)
+  if @plant.is_point(part) { @verified.add(part) }
 }
 
-// The point needn't be locked, and counts as a source until it's tested dead.
-pub fn Register.record_live(edit self, point: Str) fails Refusal {
-  claim succeeds == @plant.is_point(point)
+// The part needn't be locked, and counts as a source until it's tested dead.
+pub fn Register.record_live(edit self, part: Str) fails Refusal {
+  claim succeeds == (@plant.is_point(part) or @plant.equipment.has(part))
   claim if fails { identical(self, old self) }
   claim identical(@locks, old @locks) and @last_number == old @last_number
-  claim if succeeds { @plant.records_test(old @plant, point, true) }
+  claim if succeeds { @plant.records_test(old @plant, part, true) }
   claim if succeeds {
     permits.are_reviewed(old @entries, @entries, @plant, @verified)
   }
 
   claim if succeeds {
     every name: Text {
-      @verified.has(name) == ((old @verified).has(name) and name != point)
+      @verified.has(name) == ((old @verified).has(name) and name != part)
     }
   }
 
-  if not @plant.is_point(point) { fail :not_a_point(point) }
-  _ = @verified.swap_remove(point)
-  @plant.found_live.add(point)
+  if not @plant.can_be_tested(part) { fail :not_a_point(part) }
+  _ = @verified.swap_remove(part)
+  @plant.found_live.add(part)
   permits.suspend_unprotected(edit @entries, @plant, @verified)
 }
 

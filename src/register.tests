@@ -148,6 +148,22 @@ test "a live test suspends the permits that rely on that point, or that it's ins
   expect register.entry(number)?.suspension == reason
 }
 
+test "a test is taken on a point or on equipment, and on nothing else" {
+  var register = isolated_at([])
+  name = each("grid", "misspelled")
+  expect register.record_live(name) fails :not_a_point(name)
+  expect register.record_dead(name) fails :not_a_point(name)
+}
+
+test "a part that's both a point and equipment is tested as equipment, even under a lock" {
+  var register = isolated_at(["feeder", "inlet"])
+  register.observe([station(), Report { parts: [dead("feeder", :equipment)], links: [] }])
+  register.record_live("feeder")
+  register.record_dead("feeder")
+  expect register.plant.found_live.is_empty() and not register.verified.has("feeder")
+  expect register.issue("pump") fails :not_isolated(["feeder", "pump"])
+}
+
 test "only a dead test clears a live one" {
   var register = isolated_at(["main", "feeder", "inlet"])
   expect register.record_live("misspelled") fails :not_a_point("misspelled")

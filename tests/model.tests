@@ -471,12 +471,12 @@ fn long_shift(seed: Int) -> Model {
 }
 
 test "a tracker agrees with the model through a long shift" {
-  model = long_shift(each(0..10))
+  model = long_shift(each(0..11))
   expect model.permits.size > 3 and model.permits.any(permit => not permit.is_open)
 }
 
 test "a long shift meets every kind of refusal and suspension" {
-  model = long_shift(10)
+  model = long_shift(11)
   reasons = model.permits.flat_map(permit => permit.reasons)
   expect reasons.any(reason => reason is :lost_verification(_))
   expect reasons.any(reason => reason is :bypassed(_))
