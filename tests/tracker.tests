@@ -370,6 +370,37 @@ test "a dead test on equipment that's refused leaves its live test standing" {
   expect tracker.issue("pump") fails :not_isolated(["pump"])
 }
 
+test "a suspended permit holds the lock that now protects its crew, until it's closed" {
+  var tracker = isolated_at(["main", "feeder", "inlet"])
+  permit = tracker.issue("pump")
+  Controllers.apply(:add_link("power", Link { from: "main", to: "pump" }))
+  tracker.refresh()
+  expect not tracker.is_active(permit)
+  expect tracker.release_lock("main", "ana") fails :lock_in_use("main", [1])
+  expect tracker.entry(permit)?.points == Set.of([Text("feeder"), Text("inlet")])
+
+  tracker.close(permit)
+  expect tracker.release_lock("main", "ana") succeeds
+}
+
+test "a suspended permit holds the lock beyond a live point, until that's verified again" {
+  var tracker = isolated_at(["main", "feeder", "inlet"])
+  _ = tracker.issue("pump")
+  tracker.record_live("feeder")
+  expect tracker.release_lock("main", "ana") fails :lock_in_use("main", [1])
+
+  tracker.record_dead("feeder")
+  expect tracker.release_lock("main", "ana") succeeds
+  expect tracker.release_lock("feeder", "ana") fails :lock_in_use("feeder", [1])
+}
+
+test "an active permit holds only its own points" {
+  var tracker = isolated_at(["main", "feeder", "inlet"])
+  permit = tracker.issue("pump")
+  tracker.release_lock("main", "ana")
+  expect tracker.is_active(permit)
+}
+
 test "closing one of many permits leaves the others open, with their locks" {
   var tracker = isolated_at(["main", "inlet"])
   oldest = tracker.issue("pump")
