@@ -230,6 +230,11 @@ pub fn Tracker.release_lock(edit self, point: Str, tag: Str) fails Refusal {
     }
   }
 
+  // No release opens a path from a source to a crew, even one whose permit is suspended.
+  claim every entry in @register.entries {
+    cuts.opens_no_path(@register.plant, old @register.verified, @register.verified, entry.equipment)
+  }
+
   @register.release_lock(point, tag)
 }
 

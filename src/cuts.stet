@@ -131,6 +131,18 @@ pub spec fn is_cut(plant: Plant, isolations: Set<Text>, equipment: Str) -> Bool 
   }
 }
 
+// Each path from a source to the equipment that crossed an isolation before still crosses one.
+pub spec fn opens_no_path(
+  plant: Plant,
+  before: Set<Text>,
+  after: Set<Text>,
+  equipment: Str,
+) -> Bool {
+  every path: List<Text> {
+    if is_supply_path(plant, path, equipment) and crosses(path, before) { crosses(path, after) }
+  }
+}
+
 pub spec fn is_supply_path(plant: Plant, path: [Text], equipment: Str) -> Bool {
   path.size > 0
     and plant.is_source(path[0])

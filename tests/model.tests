@@ -117,6 +117,13 @@ fn Model.hazards(self, permit: ModelPermit) -> List<Suspension> {
   @open_paths(permit.equipment, permit.relies_on).map(path => Suspension.bypassed(path))
 }
 
+fn Model.holds(self, permit: ModelPermit, point: Name) -> Bool {
+  if permit.relies_on.has(point) { return true }
+  if permit.reasons.is_empty() or not @verified.has(point) { return false }
+  point == permit.equipment or @paths([permit.equipment])
+    .any(path => { path[1..].first_where(name => @verified.has(name)) == point })
+}
+
 fn Model.suspend_permits(edit self) {
   for at in 0..@permits.size {
     if @permits[at].is_open and @permits[at].reasons.is_empty() {
@@ -177,7 +184,7 @@ fn Model.run(edit self, step: Step) -> List<Refusal> {
     }
     :release(point, tag) => {
       if not @locks.has((point, tag)) { return [:no_such_lock(point.name, tag.name)] }
-      holders = @open_numbers().filter(number => @permits[number - 1].relies_on.has(point))
+      holders = @open_numbers().filter(number => @holds(@permits[number - 1], point))
       if not holders.is_empty() { return [:lock_in_use(point.name, holders)] }
       _ = @locks.swap_remove((point, tag))
       if not @is_locked(point) { _ = @verified.swap_remove(point) }
@@ -414,6 +421,23 @@ test "a tracker agrees with the model on any small plant" (
 
   empty = Report { parts: [], links: [] }
   _ = expect_agreement([empty, empty], setup + Name.all.map(name => Step.issue(name)) + steps)
+}
+
+// Few generated steps leave a permit suspended with verified points beyond its own, so this does.
+test "a tracker agrees with the model on which locks a suspended permit holds" (
+  links: Links,
+  is_isolated: [Bool; 9],
+  changes: List<Change>,
+  found_live: Name,
+) {
+  var steps = opening + links.map(((from, to)) => Step.change(:link(:water, from, to)))
+  steps.append(changes.map(change => Step.change(change)))
+  for at, name in Name.all {
+    if is_isolated[at] { steps.append([:lock(name, :ana), :test_dead(name)]) }
+  }
+
+  steps.append([:refresh, :test_live(found_live)])
+  _ = expect_agreement(station_reports(), steps + Name.all.map(name => Step.release(name, :ana)))
 }
 
 // Does one kind of damage to the plant, and returns the changes that do it and that undo it.
