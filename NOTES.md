@@ -2,7 +2,7 @@
 
 ## Open questions about the spec
 - **Does energy flow both ways along a link?** The spec doesn't say. It's taken to, since a panel can be back-fed and a line can flow backward. So an outlet valve needs a lock too, if there's a source beyond it.
-- **Which locks does a permit rely on?** Those at the nearest verified point in each direction from the equipment, when it's issued. Of two verified points in a row, the farther one can be released, even once the permit is suspended and that point is all that protects its crew. If double isolation has to be enforced, this has to change.
+- **Does a suspended permit's equipment shield its own crew, if it's later reported as a point and verified?** It's taken not to, since a dead point can have energy on its supply side. So the permit holds that point, and the nearest verified points beyond it too.
 - **Does a vent cut a path?** It's taken to be an isolation point like a breaker or a valve. So a controller should report a bleed, which doesn't block its line, as a branch off the line and not as a step along it.
 - **Should a silent controller suspend permits?** It doesn't. Its last report stands, and no permit is issued until it answers. So if a point is energized and dead again while its controller is silent, or the one reply that said so is lost, the point stays verified and its permits active. The alternative is that its points lose their verification, which would stop work at every dropped reply.
 - **How old may a reading be?** There's no limit. Controllers are read in turn, so with ten slow ones the first report can be 45 seconds old when a permit is issued. Reading them all at once would limit that to 5 seconds, but every provider would have to take calls from several tasks.
@@ -17,6 +17,7 @@
 6. Nobody can forge a permit, or use one tracker's permit with another.
 7. A link that was ever reported counts until staff confirm that it's gone.
 8. Equipment that was found live has no active permit, and gets none until it's tested dead.
+9. No lock comes off a verified point while it's nearest to the equipment of an open, suspended permit.
 
 ## Other rules
 - Besides the parts reported as sources, these count as sources: any part that a controller reports as energized, a part whose latest test was live, a name that's linked but that no controller describes, and one that's described both as a point and as equipment.
@@ -28,7 +29,9 @@
 - A dead test on equipment verifies nothing, so equipment never cuts a path, and it can't be locked. A part that's described both as a point and as equipment is tested as equipment, and is still a source afterward.
 - A test on a name that's reported neither as a point nor as equipment is refused as `not_a_point`.
 - A point loses its verification when its last lock comes off, or when it's no longer reported as a point. It keeps its locks when it loses its verification.
-- A permit holds every lock on the points that it relies on, whoever applied it, and even if no source lies beyond the point.
+- A permit relies on the nearest verified point in each direction from its equipment, when it's issued. While it's active it holds only those, so of two verified points in a row, the farther can be released.
+- A suspended permit also holds every verified point that can be reached from its equipment without passing another, even by way of a source or a missing link. That goes by what's known at the time of the release, which reads no controller. The points that the permit lists don't change.
+- A permit holds every lock on a point that it holds, whoever applied it, and even if no source lies beyond the point. A refused release names every permit that holds the point, oldest first.
 - A permit is suspended when a new link or source gets round its own points, even if another verified point cuts that path. It's also suspended if its equipment is no longer reported.
 - Permits are for equipment only, and one piece can have several. Equipment that no source is linked to gets a permit with no locks.
 - Controllers are read one after another, and each has 5 seconds to answer. While any is silent, a tracker can't start, and dead tests and confirmations that a link is gone are refused, as permits are. Locks, live tests and closing permits still work.

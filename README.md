@@ -25,7 +25,7 @@ Your program provides the `Controllers` port, whose `read(controller)` returns t
 | `Tracker(controllers)` | Starts a tracker for the plant that these controllers describe. |
 | `refresh()` | Reads every controller, and suspends the permits that are no longer protected. |
 | `apply_lock(point, tag)` | Records a lock. A point can have several, with different tags. |
-| `release_lock(point, tag)` | Takes one off, unless an open permit relies on the point. |
+| `release_lock(point, tag)` | Takes one off, unless an open permit holds the point. Each holds its own points, and a suspended one also holds the verified points that are now nearest to its equipment. |
 | `record_dead(part)` | Refreshes, and clears any live test, unless the part is reported as energized. A point has to be locked, and is then verified. Equipment needs no lock, and isn't verified. |
 | `record_live(part)` | Records that a test found energy on a point or on equipment, and suspends the permits that this endangers. The part counts as a source until it's tested dead. |
 | `issue(equipment)` | Refreshes, and returns a `Permit`, or fails with a path that's still open. |

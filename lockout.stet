@@ -208,10 +208,11 @@ pub fn Tracker.apply_lock(edit self, point: Str, tag: Str) fails Refusal {
   @register.apply_lock(point, tag)
 }
 
+// Refused while an open permit holds the point. Each holds its own points, and a suspended one also
+// holds the verified points that are now nearest to its equipment. It reads no controller.
 pub fn Tracker.release_lock(edit self, point: Str, tag: Str) fails Refusal {
   claim succeeds
-    == ((old @register).is_locked_by(point, tag)
-      and not @register.entries.any(entry => entry.points.has(point)))
+    == ((old @register).is_locked_by(point, tag) and not (old @register).is_held(point))
   claim every p: Text, t: Text {
     @register.is_locked_by(p, t)
       == ((old @register).is_locked_by(p, t) and not (succeeds and p == point and t == tag))

@@ -1,7 +1,9 @@
-// What's recorded of an open permit, and the rule for when it has to be suspended.
+// What's recorded of an open permit, and the rules for when it has to be suspended and which locks
+// it holds.
 
 import ./cuts
 import ./plant { Plant }
+import ./reach
 import ./surveys { Survey }
 
 // `bypassed` holds a path from a source to the equipment that crosses none of the permit's points.
@@ -63,6 +65,31 @@ internal fn suspend_unprotected(edit entries: List<Entry>, plant: Plant, verifie
       entries[at].suspension = entries[at].hazard(edit survey, verified)
     }
   }
+}
+
+// Whether the permit keeps every lock on this point from coming off. Once it's suspended, its own
+// points may no longer be what protects its crew, so it holds the nearest verified ones too.
+pub spec fn holds(entry: Entry, point: Str, plant: Plant, verified: Set<Text>) -> Bool {
+  entry.points.has(point)
+    or (entry.suspension is not none
+      and verified.has(point)
+      and reach.is_near(plant, verified, point, entry.equipment))
+}
+
+// The numbers of the permits that hold the point. It searches from the point, so that one search
+// serves all the suspended permits.
+internal fn holders(entries: [Entry], point: Str, plant: Plant, verified: Set<Text>) -> List<Int> {
+  claim result
+    == entries.filter(entry => holds(entry, point, plant, verified)).map(entry => entry.number)
+
+  needs_search = verified.has(point) and entries.any(entry => entry.suspension is not none)
+  near = if needs_search { reach.parts_near(plant, verified, point) } else { Set<Text>() }
+  entries
+    .filter(
+      entry => entry.points.has(point)
+        or (entry.suspension is not none and near.has(entry.equipment))
+    )
+    .map(entry => entry.number)
 }
 
 // The same permits are open, and the only ones that are still active are those that are protected.

@@ -169,7 +169,7 @@ fn add_links(edit links: List<Link>, edit neighbors: Map<Text, Set<Text>>, repor
   }
 }
 
-spec fn is_neighbor(neighbors: Map<Text, Set<Text>>, from: Str, to: Str) -> Bool {
+pub spec fn is_neighbor(neighbors: Map<Text, Set<Text>>, from: Str, to: Str) -> Bool {
   neighbors.get(from) is some(names) and names.has(to)
 }
 

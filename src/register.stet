@@ -4,6 +4,7 @@
 import ./cuts
 import ./permits { Entry }
 import ./plant { Plant, Report }
+import ./reach
 import ./refusals { Refusal }
 
 pub type Register {
@@ -138,8 +139,7 @@ pub fn Register.record_live(edit self, part: Str) fails Refusal {
 
 // Once its last lock is off, anyone can operate a point, so its test no longer counts.
 pub fn Register.release_lock(edit self, point: Str, tag: Str) fails Refusal {
-  claim succeeds
-    == ((old self).is_locked_by(point, tag) and not @entries.any(entry => entry.points.has(point)))
+  claim succeeds == ((old self).is_locked_by(point, tag) and not (old self).is_held(point))
   claim if fails { identical(self, old self) }
   claim identical(self, Register { ..old self, locks: @locks, verified: @verified })
   claim if succeeds {
@@ -152,12 +152,25 @@ pub fn Register.release_lock(edit self, point: Str, tag: Str) fails Refusal {
     @verified.has(name) == ((old @verified).has(name) and has_lock(@locks, name))
   }
 
+  claim every entry in @entries {
+    cuts.opens_no_path(@plant, old @verified, @verified, entry.equipment)
+  }
+
   if not @is_locked_by(point, tag) { fail :no_such_lock(point, tag) }
-  holders = @entries.filter(entry => entry.points.has(point))
-  if not holders.is_empty() { fail :lock_in_use(point, holders.map(entry => entry.number)) }
+  holders = permits.holders(@entries, point, @plant, @verified)
+  if not holders.is_empty() { fail :lock_in_use(point, holders) }
 
   _ = @locks[point].swap_remove(tag)
   if not has_lock(@locks, point) { _ = @verified.swap_remove(point) }
+
+  // An active permit's own points cut every path, and a suspended one holds the last on each.
+  prove every entry in @entries {
+    if entry.suspension is not none {
+      cuts.opens_no_path(@plant, old @verified, @verified, entry.equipment)
+    }
+  } by {
+    reach.nearest_are_enough(@plant, old @verified, @verified, entry.equipment)
+  }
 }
 
 // Returns the new permit's number.
@@ -206,6 +219,10 @@ pub fn Register.is_locked_by(self, point: Str, tag: Str) -> Bool {
 
 pub spec fn Register.is_locked(self, point: Str) -> Bool {
   any tag: Text { @is_locked_by(point, tag) }
+}
+
+pub spec fn Register.is_held(self, point: Str) -> Bool {
+  any entry in @entries { permits.holds(entry, point, @plant, @verified) }
 }
 
 fn has_lock(locks: Map<Text, Set<Text>>, point: Str) -> Bool {

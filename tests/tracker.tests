@@ -394,6 +394,46 @@ test "a suspended permit holds the lock beyond a live point, until that's verifi
   expect tracker.release_lock("feeder", "ana") fails :lock_in_use("feeder", [1])
 }
 
+test "a refused release names every permit that holds the point, and reads no controller" {
+  var tracker = isolated_at(["main", "feeder", "inlet"])
+  _ = tracker.issue("pump")
+  tracker.record_live("feeder")
+  tracker.record_dead("feeder")
+  describe("power", Part { name: "feeder", kind: :equipment, is_energized: false })
+  active = tracker.issue("pump")
+  tracker.apply_lock("main", "bo")
+
+  reads = Controllers.read.calls.size
+  expect tracker.release_lock("main", "bo") fails :lock_in_use("main", [1, 2])
+  expect tracker.is_active(active) and Controllers.read.calls.size == reads
+}
+
+test "a suspended permit holds a lock along a missing link, until that's confirmed gone" {
+  var tracker = isolated_at(["main", "feeder", "inlet"])
+  power = report_of("power")
+  _ = tracker.issue("pump")
+  Controllers.apply(:add_link("power", Link { from: "grid", to: "pump" }))
+  tracker.refresh()
+  Controllers.apply(:set_report("power", power))
+  tracker.refresh()
+  expect tracker.release_lock("main", "ana") fails :lock_in_use("main", [1])
+
+  tracker.confirm_link_gone("grid", "pump")
+  expect tracker.release_lock("main", "ana") succeeds
+}
+
+test "equipment that has become a verified point doesn't shield its own crew" {
+  var tracker = isolated_at(["main", "feeder", "inlet"])
+  _ = tracker.issue("pump")
+  tracker.record_live("feeder")
+  describe("water", Part { name: "pump", kind: :valve, is_energized: false })
+  tracker.refresh()
+  tracker.apply_lock("pump", "ana")
+  tracker.record_dead("pump")
+  point = each("main", "pump")
+  expect tracker.release_lock(point, "ana") fails :lock_in_use(point, [1])
+}
+
 test "an active permit holds only its own points" {
   var tracker = isolated_at(["main", "feeder", "inlet"])
   permit = tracker.issue("pump")

@@ -1,0 +1,164 @@
+// Finds what can be reached from a part without passing an isolation. Unlike the check for cut
+// paths, it carries on through sources.
+
+import ./cuts
+import ./plant { Plant, is_neighbor }
+
+// The part itself, and all that can be reached from it, up to and including the nearest isolations.
+pub fn parts_near(plant: Plant, isolations: Set<Text>, start: Str) -> Set<Text> {
+  claim terminates
+  claim every name: Text { result.has(name) == is_near(plant, isolations, start, name) }
+
+  var found = Set<Text>(), queue: List<Text> = [start]
+  found.add(start)
+  prove leads(Route { names: [Text(start)] }, plant, isolations, start, start)
+
+  // Only a linked name can be queued, and only once, so the search ends.
+  spec linked = plant.neighbors.values().flat_map(names => names.keys())
+  while queue.pop() is some(name) {
+    decreases queue.size + linked.count(other => not found.has(other))
+    invariant found.has(start) and every other in found { is_near(plant, isolations, start, other) }
+    invariant every other in queue { found.has(other) and can_pass(isolations, start, other) }
+    invariant every other in found {
+      queue.has(other) or is_finished(plant, isolations, start, found, other)
+    }
+
+    neighbors = plant.neighbors.get(name) else continue
+    spec queued = queue
+    spec found_before = found
+    prove every other in neighbors { linked.has(other) }
+    prove every other in neighbors { is_near(plant, isolations, start, other) } by {
+      next_is_near(plant, isolations, start, name, other)
+    }
+
+    for neighbor in neighbors {
+      invariant queue.size + linked.count(other => not found.has(other))
+        <= queued.size + linked.count(other => not found_before.has(other))
+      invariant queued.is_prefix_of(queue) and found.has_all(found_before)
+      invariant every other in neighbors { _rest.has(other) or found.has(other) }
+      invariant every other in found {
+        found_before.has(other)
+          or (neighbors.has(other) and (isolations.has(other) or queue.has(other)))
+      }
+
+      invariant every other in queue { found.has(other) and can_pass(isolations, start, other) }
+
+      if found.add(neighbor) and not isolations.has(neighbor) { queue.push(neighbor) }
+    }
+  }
+
+  prove every route: Route, end: Text {
+    if leads(route, plant, isolations, start, end) { found.has(end) }
+  } by {
+    route_is_found(plant, isolations, start, found, route.names, route.names.size - 1)
+  }
+
+  found
+}
+
+// Some route joins the two, with no isolation between its ends. Links go both ways, so it doesn't
+// matter which is the start.
+pub spec fn is_near(plant: Plant, isolations: Set<Text>, start: Str, end: Str) -> Bool {
+  any route: Route { leads(route, plant, isolations, start, end) }
+}
+
+// A plain list has a largest size, and a proof has to be able to add a step to any route.
+spec data Route { names: List<Text> }
+
+spec fn leads(route: Route, plant: Plant, isolations: Set<Text>, start: Str, end: Str) -> Bool {
+  is_route(plant, isolations, start, route.names) and route.names[route.names.size - 1] == end
+}
+
+spec fn is_route(plant: Plant, isolations: Set<Text>, start: Str, route: [Text]) -> Bool {
+  route.size > 0 and route[0] == start and every i in 1..route.size {
+    is_neighbor(plant.neighbors, route[i - 1], route[i])
+      and can_pass(isolations, start, route[i - 1])
+  }
+}
+
+spec fn can_pass(isolations: Set<Text>, start: Str, name: Str) -> Bool {
+  name == start or not isolations.has(name)
+}
+
+// The search either stops at this part, or has found all its neighbors.
+spec fn is_finished(
+  plant: Plant,
+  isolations: Set<Text>,
+  start: Str,
+  found: Set<Text>,
+  name: Str,
+) -> Bool {
+  not can_pass(isolations, start, name) or every other: Text {
+    if plant.is_linked(name, other) { found.has(other) }
+  }
+}
+
+proof fn next_is_near(plant: Plant, isolations: Set<Text>, start: Str, name: Str, next: Text) {
+  require is_near(plant, isolations, start, name) and can_pass(isolations, start, name)
+  require plant.is_linked(name, next)
+  claim is_near(plant, isolations, start, next)
+
+  prove every route: Route {
+    if leads(route, plant, isolations, start, name) {
+      leads(Route { names: route.names + [next] }, plant, isolations, start, next)
+    }
+  }
+}
+
+proof fn route_is_found(
+  plant: Plant,
+  isolations: Set<Text>,
+  start: Str,
+  found: Set<Text>,
+  route: [Text],
+  step: Int,
+) {
+  require found.has(start)
+    and every name in found { is_finished(plant, isolations, start, found, name) }
+  require is_route(plant, isolations, start, route) and 0 <= step < route.size
+  claim found.has(route[step])
+  decreases step
+
+  if step > 0 {
+    route_is_found(plant, isolations, start, found, route, step - 1)
+  }
+}
+
+// The last isolation on any path to the equipment is near it, so the others can be given up.
+pub proof fn nearest_are_enough(plant: Plant, before: Set<Text>, after: Set<Text>, equipment: Str) {
+  require every point in before {
+    if is_near(plant, before, point, equipment) { after.has(point) }
+  }
+
+  claim cuts.opens_no_path(plant, before, after, equipment)
+
+  prove every path: List<Text> {
+    if cuts.is_supply_path(plant, path, equipment) and cuts.crosses(path, before) {
+      cuts.crosses(path, after)
+    }
+  } by {
+    last_crossing_is_near(plant, before, path, equipment, path.size - 1)
+  }
+}
+
+proof fn last_crossing_is_near(
+  plant: Plant,
+  isolations: Set<Text>,
+  path: [Text],
+  equipment: Str,
+  step: Int,
+) {
+  require cuts.is_supply_path(plant, path, equipment) and cuts.crosses(path, isolations)
+  require 0 <= step < path.size and every i in step + 1..path.size { not isolations.has(path[i]) }
+  claim any point in path {
+    isolations.has(point) and is_near(plant, isolations, point, equipment)
+  }
+
+  decreases step
+
+  if isolations.has(path[step]) {
+    prove leads(Route { names: path[step..] }, plant, isolations, path[step], equipment)
+  } else {
+    last_crossing_is_near(plant, isolations, path, equipment, step - 1)
+  }
+}
