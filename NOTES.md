@@ -1,12 +1,7 @@
 # Notes
 
 ## Open questions about the spec
-- **Does energy flow both ways along a link?** The spec doesn't say. It's taken to, since a panel can be back-fed and a line can flow backward. So an outlet valve needs a lock too, if there's a source beyond it.
 - **Does a suspended permit's equipment shield its own crew, if it's later reported as a point and verified?** It's taken not to, since a dead point can have energy on its supply side. So the permit holds that point, and the nearest verified points beyond it too.
-- **Does a vent cut a path?** It's taken to be an isolation point like a breaker or a valve. So a controller should report a bleed, which doesn't block its line, as a branch off the line and not as a step along it.
-- **Should a silent controller suspend permits?** It doesn't. Its last report stands, and no permit is issued until it answers. So if a point is energized and dead again while its controller is silent, or the one reply that said so is lost, the point stays verified and its permits active. The alternative is that its points lose their verification, which would stop work at every dropped reply.
-- **How old may a reading be?** There's no limit. Controllers are read in turn, so with ten slow ones the first report can be 45 seconds old when a permit is issued. Reading them all at once would limit that to 5 seconds, but every provider would have to take calls from several tasks.
-- **Can a suspended permit be resumed?** No. The planner asks for a new one, and closes the old one.
 
 ## Rules that must always hold
 1. Nobody gets a permit unless every path from every energy source to the equipment crosses a point that's locked and tested dead.
@@ -20,6 +15,8 @@
 9. No lock comes off a verified point while it's nearest to the equipment of an open, suspended permit.
 
 ## Other rules
+- Links carry energy both ways, so an outlet valve needs a lock too, if there's a source beyond it.
+- A vent cuts a path, like a breaker or a valve. So a controller should report a bleed, which doesn't block its line, as a branch off the line and not as a step along it.
 - Besides the parts reported as sources, these count as sources: any part that a controller reports as energized, a part whose latest test was live, a name that's linked but that no controller describes, and one that's described both as a point and as equipment.
 - A link counts even if the only report that showed it was cut short. Parts are known only from the latest reports.
 - Missing links are listed in the order, and the way round, that they were first reported. A silent controller's last report is still its latest, so its links aren't missing.
@@ -33,7 +30,10 @@
 - A suspended permit also holds every verified point that can be reached from its equipment without passing another, even by way of a source or a missing link. That goes by what's known at the time of the release, which reads no controller. The points that the permit lists don't change.
 - A permit holds every lock on a point that it holds, whoever applied it, and even if no source lies beyond the point. A refused release names every permit that holds the point, oldest first.
 - A permit is suspended when a new link or source gets round its own points, even if another verified point cuts that path. It's also suspended if its equipment is no longer reported.
+- A suspension is final. The planner asks for a new permit, and closes the old one.
 - Permits are for equipment only, and one piece can have several. Equipment that no source is linked to gets a permit with no locks.
 - Controllers are read one after another, and each has 5 seconds to answer. While any is silent, a tracker can't start, and dead tests and confirmations that a link is gone are refused, as permits are. Locks, live tests and closing permits still work.
+- A reading has no age limit, so with ten slow controllers the first report can be 45 seconds old when a permit is issued.
+- A silent controller suspends nothing, and its last report stands. So if a point is energized and dead again while its controller is silent, or the one reply that said so is lost, the point stays verified and its permits active.
 - A controller whose report is cut short by a deadline or a cancel counts as silent. What it did say is added to its last report until a whole one arrives, so it can still suspend a permit.
 - Names and tags are compared exactly, so "Pump" and "pump" are different parts.
