@@ -53,4 +53,14 @@ fn main() {
   if tracker.open_permits().map(permit => tracker.is_active(permit)) != [false, true] {
     panic("only the line's permit should be suspended")
   }
+
+  // The new link leads through the grid, so the line's permit now holds this breaker too.
+  var holders = List<Int>()
+  tracker.release_lock("breaker 0", "ana") catch :lock_in_use(_, numbers) { holders = numbers }
+  if holders != [1, 2] { panic("both permits should hold the breaker") }
+
+  link_count = site.report.links.size
+  site.report = Report { parts: [], links: [] }
+  with Controllers = site { tracker.confirm_link_gone("line 1", "pump 1") }
+  if tracker.missing_links().size != link_count - 1 { panic("every other link should be missing") }
 }

@@ -1,5 +1,5 @@
 // In a shutdown, a whole unit is locked out and has many permits at once. A refresh is how they get
-// suspended, so it mustn't slow down with each one.
+// suspended, so it mustn't slow down with each one. Nor must a release, once they're suspended.
 
 import lockout { Controllers, Kind, Link, Part, Report, Tracker }
 
@@ -65,6 +65,18 @@ fn refresh_time(edit tracker: Tracker) -> Duration {
   best
 }
 
+// The first unit's main is held, so this release is refused each time.
+fn release_time(edit tracker: Tracker) -> Duration {
+  var best = 1h
+  for _ in 0..20 {
+    start = Clock.monotonic()
+    tracker.release_lock("main 0", "ana") catch :lock_in_use(_, _) {}
+    best = min(best, Clock.monotonic() - start)
+  }
+
+  best
+}
+
 fn stays_quick(layout: Layout) -> Bool {
   var tracker = Tracker(["site"])
   for unit in 0..layout.unit_count { lock_out(edit tracker, "main {unit}") }
@@ -78,7 +90,13 @@ fn stays_quick(layout: Layout) -> Bool {
 
   with_all = refresh_time(edit tracker)
   Console.print("{layout}: {with_one} with one permit, {with_all} with {permit_count}")
-  with_all <= with_one * 8 and tracker.open_permits().all(permit => tracker.is_active(permit))
+  is_all_active = tracker.open_permits().all(permit => tracker.is_active(permit))
+
+  for unit in 0..layout.unit_count { tracker.record_live("fan {unit}") }
+  release = release_time(edit tracker)
+  Console.print("{layout}: {release} for a release with {permit_count} suspended")
+  is_none_active = not tracker.open_permits().any(permit => tracker.is_active(permit))
+  is_all_active and is_none_active and max(with_all, release) <= with_one * 8
 }
 
 fn main() {
@@ -87,6 +105,8 @@ fn main() {
   })
 
   if not slow.is_empty() {
-    panic("every permit should be active, and a refresh still quick")
+    panic(
+      "every permit should be active until a live test, and a refresh and a release still quick"
+    )
   }
 }
