@@ -9,6 +9,8 @@ pub data Part { name: Text, kind: Kind, is_energized: Bool }
 // Energy can flow along a link in either direction.
 pub data Link { from: Text, to: Text }
 
+fn Link.reversed(self) -> Link { Link { from: @to, to: @from } }
+
 // All that one controller knows. A link may end at a part that another controller describes.
 pub data Report { parts: List<Part>, links: List<Link> }
 
@@ -82,15 +84,14 @@ pub fn Plant.missing_links(self, reports: [Report]) -> List<Link> {
   claim @are_missing(result, reports)
 
   reported = Set.of(reports.flat_map(report => report.links))
-  @links.filter(
-    link => not reported.has(link) and not reported.has(Link { from: link.to, to: link.from })
-  )
+  @links.filter(link => not reported.has(link) and not reported.has(link.reversed()))
 }
 
 pub fn Plant.remove_link(edit self, from: Str, to: Str) {
   claim @drops_link(old self, from, to)
 
-  @links.retain(link => not link.joins(from, to))
+  gone = Link { from, to }
+  @links.retain(link => link != gone and link != gone.reversed())
   if edit @neighbors.get(from) is some(names) { _ = names.swap_remove(to) }
   if edit @neighbors.get(to) is some(names) { _ = names.swap_remove(from) }
 }
@@ -99,6 +100,14 @@ pub spec fn Plant.are_missing(self, links: [Link], reports: [Report]) -> Bool {
   has_no_repeat(links) and every a: Text, b: Text {
     has_link(links, a, b) == (@is_linked(a, b) and not is_reported_link(reports, a, b))
   }
+}
+
+// Whether any of the reports has this link, either way round.
+pub fn shows_link(reports: [Report], link: Link) -> Bool {
+  claim result == is_reported_link(reports, link.from, link.to)
+
+  links = reports.flat_map(report => report.links)
+  links.has(link) or links.has(link.reversed())
 }
 
 pub spec fn is_reported_link(reports: [Report], a: Str, b: Str) -> Bool {
@@ -173,7 +182,7 @@ pub spec fn is_neighbor(neighbors: Map<Text, Set<Text>>, from: Str, to: Str) -> 
   neighbors.get(from) is some(names) and names.has(to)
 }
 
-pub fn Link.joins(self, a: Str, b: Str) -> Bool {
+spec fn Link.joins(self, a: Str, b: Str) -> Bool {
   (@from == a and @to == b) or (@from == b and @to == a)
 }
 

@@ -3,7 +3,7 @@
 
 import ./cuts
 import ./permits { Entry }
-import ./plant { Plant, Report }
+import ./plant { Link, Plant, Report }
 import ./reach
 import ./refusals { Refusal }
 
@@ -72,10 +72,7 @@ pub fn Register.confirm_link_gone(edit self, from: Str, to: Str, reports: [Repor
   claim identical(self, Register { ..old self, plant: @plant })
   claim if succeeds { @plant.drops_link(old @plant, from, to) }
 
-  if reports.flat_map(report => report.links).any(link => link.joins(from, to)) {
-    fail :link_still_reported(from, to)
-  }
-
+  if plant.shows_link(reports, Link { from, to }) { fail :link_still_reported(from, to) }
   if not @plant.is_linked(from, to) { fail :no_such_link(from, to) }
   @plant.remove_link(from, to)
 }
