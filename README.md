@@ -43,7 +43,7 @@ A call that's refused fails with a `Refusal`, which prints as a sentence.
 - **A link counts until staff confirm that it's gone,** since a controller that restarts may leave out a supply that's still there. If nobody now describes the part at its end, that part counts as a source. But nobody can know of a link that was never reported, or was always misspelled, so equipment can get a permit with such a supply unlocked.
 - **Allow 5 seconds for each controller.** They're read in turn, so if your own deadline is shorter, one that hangs keeps those after it from being read. They're all named as silent.
 - **It's in memory, and belongs to one task.** Nothing survives a restart, so a new tracker knows none of an earlier one's missing links.
-- **A refresh rebuilds the graph,** and searches inside the locks of the active permits. Those behind the same locks share one search, unless energy has got in and each needs a path of its own. That takes about 0.15 s for 200,000 parts.
+- **A refresh goes through every report,** and searches inside the locks of the active permits. Those behind the same locks share one search, unless energy has got in and each needs a path of its own. That takes about 0.1 s for 200,000 parts. While any permit is suspended, releasing a lock on a verified point makes one search too, which can take nearly as long.
 
 ## Testing your tool
 In a .tests file, `with lockout` provides scripted controllers for a small pump station, which lockout.fakes draws. For a plant of your own, write `with Controllers = lockout.ScriptedControllers([("name", report)])`.
@@ -62,14 +62,18 @@ The other changes are `:de_energize`, `:add_link`, `:set_report`, `:go_offline` 
 
 ## What's proved
 - A permit is issued exactly when every controller has just answered, the equipment is in their reports, and every path to it from a source crosses a verified point.
-- The graph has exactly the parts and links that were reported, and its sources are exactly those that NOTES.md lists. A report that's cut short only adds to that controller's last one.
+- The graph has exactly the parts in the latest reports, and its sources are exactly those that NOTES.md lists. A report that's cut short only adds to that controller's last one.
+- A link that any report has shown counts until staff confirm that it's gone, and no other link does. `missing_links` has just those that count and are in no latest report, once each, and it reads no controller.
+- A link is confirmed gone exactly when every controller has just answered, it counts, and none reports it. Beyond what its reading does, that removes the one link and changes nothing else.
 - The check for cut paths ends on every graph, and says "cut" exactly when no path is open. A path that it names is a real one, and is open.
 - A permit relies on just the verified points that can be reached from its equipment, when it's issued, without passing another.
 - A permit stays open until it is itself closed. Its equipment and points never change, and one that's suspended or closed never becomes active again.
-- Every point that an open permit relies on has a lock, and a release is refused exactly when that lock isn't there or an open permit relies on its point. Only `apply_lock` and `release_lock` change the locks, and only the one that's named.
-- Only a dead test verifies a point, and it does so exactly when every controller has just answered, and the point is locked, still reported as a point, and not reported as energized. A live test stands until then.
+- Every point that an open permit relies on has a lock, and a release is refused exactly when that lock isn't there or an open permit holds its point. A permit holds its own points and, once it's suspended, each verified point that can be reached from its equipment without passing another. Only `apply_lock` and `release_lock` change the locks, and only the one that's named.
+- No release opens a path to the equipment of an open permit, active or suspended. Each path from a source that crossed a verified point still crosses one.
+- Only a dead test verifies a point, and it does so exactly when every controller has just answered, and the point is locked, still reported as a point, and not reported as energized.
+- A live test is taken on just the parts that are reported as points or as equipment, and stands until a dead test on that part is accepted. On equipment, that's exactly when every controller has just answered and none reports it as energized. Until then, the equipment has no active permit and gets none.
 - A point that's reported as energized, or tested live, loses its verification, and every permit that relies on it is suspended.
-- While a permit is active, its own points are verified, and cut every path in the plant as it was last read. It's suspended only when that's no longer so, or its equipment is no longer reported. The reason that it gives was true then, and never changes.
+- While a permit is active, its own points are verified, and cut every path in the plant as it was last read, along missing links too. It's suspended only when that's no longer so, or its equipment is no longer reported. The reason that it gives was true then, and never changes.
 - A permit means nothing to a tracker with another id, and each id is made from 16 random bytes.
 - `entry`, `is_active`, `open_permits` and `lock_tags` show what's recorded.
 
@@ -82,8 +86,9 @@ The compiler rejects a user's code that makes or opens a `Permit`, or copies a `
 - One check is left for run time, which is that a permit's number doesn't overflow 64 bits.
 
 **Only tested**
-- which reason a refusal gives, which of several true reasons a suspension gives, and how each is worded
-- that a controller has 5 seconds to answer, and that a refresh stays quick with many permits
+- which reason a refusal gives and what it names, which of several true reasons a suspension gives, and how each is worded
+- that a controller has 5 seconds to answer, and that a refresh and a release stay quick with many permits
+- the order of the missing links
 - the scripted controllers
 
-The tests also compare the check with an enumeration of paths, on every graph of four parts and on generated ones of seven. They compare a whole tracker with a plain model on plants of up to nine parts, where controllers go silent or disagree, and parts and links come, go and change. NOTES.md has the open questions, and the finer rules.
+The tests also compare the check with an enumeration of paths, on every graph of four parts and on generated ones of seven. They compare a whole tracker with a plain model on plants of up to nine parts, where controllers go silent or disagree, and parts and links come, go and change. NOTES.md has an open question, and the finer rules.
