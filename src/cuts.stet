@@ -88,6 +88,7 @@ pub fn examine(plant: Plant, isolations: Set<Text>, equipment: Str) -> Finding {
   prove every route: List<Text> {
     if is_clear_route(plant, isolations, equipment, route) { seen.has(route[route.size - 1]) }
   } by {
+    // The route starts inside what was seen, and only an isolation has a link that leaves it.
     route_stays_inside(plant, isolations, nearest, seen, equipment, route, route.size - 1)
   }
 
