@@ -1,7 +1,7 @@
 # Notes
 
 ## Open questions about the spec
-- **Does a suspended permit's equipment shield its own crew, if it's later reported as a point and verified?** It's taken not to, since a dead point can have energy on its supply side. So the permit holds that point, and the nearest verified points beyond it too.
+- **May a running tracker save over a record that has been damaged or removed?** It's taken not to, since it can't tell whether it was taken over first. Its saves fail as not saved until the record is put back, although it still has the whole register in memory.
 
 ## Rules that must always hold
 1. Nobody gets a permit unless every path from every energy source to the equipment crosses a point that's locked and tested dead.
@@ -9,10 +9,13 @@
 3. When a point is reported re-energized, it loses its verification, and every permit that relied on it is suspended.
 4. No permit stays active once energy is known to have a way round its locks, and a suspended permit never becomes active again.
 5. The check for cut paths agrees with a plain enumeration of the paths, on every graph.
-6. Nobody can forge a permit, or use one tracker's permit with another.
+6. Nobody can forge a permit, or use one tracker's permit with another, unless they share a record.
 7. A link that was ever reported counts until staff confirm that it's gone.
 8. Equipment that was found live has no active permit, and gets none until it's tested dead.
 9. No lock comes off a verified point while it's nearest to the equipment of an open, suspended permit.
+10. Whatever a call has done survives a restart, unless that call failed as not saved or taken over. With unchanged controllers and reports, a restart changes no answer that a refresh wouldn't.
+11. With a store, no release or permit succeeds unsaved, and no failure to save keeps a permit from being suspended.
+12. All of these hold of a tracker that started from a record too.
 
 ## Other rules
 - Links carry energy both ways, so an outlet valve needs a lock too, if there's a source beyond it.
@@ -28,12 +31,21 @@
 - A point loses its verification when its last lock comes off, or when it's no longer reported as a point. It keeps its locks when it loses its verification.
 - A permit relies on the nearest verified point in each direction from its equipment, when it's issued. While it's active it holds only those, so of two verified points in a row, the farther can be released.
 - A suspended permit also holds every verified point that can be reached from its equipment without passing another, even by way of a source or a missing link. That goes by what's known at the time of the release, which reads no controller. The points that the permit lists don't change.
+- A suspended permit's equipment doesn't shield its own crew, if it's later reported as a point and verified. The permit holds that point, and the nearest verified points beyond it too.
 - A permit holds every lock on a point that it holds, whoever applied it, and even if no source lies beyond the point. A refused release names every permit that holds the point, oldest first.
 - A permit is suspended when a new link or source gets round its own points, even if another verified point cuts that path. It's also suspended if its equipment is no longer reported.
 - A suspension is final. The planner asks for a new permit, and closes the old one.
 - Permits are for equipment only, and one piece can have several. Equipment that no source is linked to gets a permit with no locks.
-- Controllers are read one after another, and each has 5 seconds to answer. While any is silent, a tracker can't start, and dead tests and confirmations that a link is gone are refused, as permits are. Locks, live tests and closing permits still work.
+- Controllers are read one after another, and each has 5 seconds to answer. While any is silent, a tracker can't start unless its record knows that controller, and dead tests and confirmations that a link is gone are refused, as permits are. Locks, live tests and closing permits still work.
 - A reading has no age limit, so with ten slow controllers the first report can be 45 seconds old when a permit is issued.
 - A silent controller suspends nothing, and its last report stands. So if a point is energized and dead again while its controller is silent, or the one reply that said so is lost, the point stays verified and its permits active.
 - A controller whose report is cut short by a deadline or a cancel counts as silent. What it did say is added to its last report until a whole one arrives, so it can still suspend a permit.
-- Names and tags are compared exactly, so "Pump" and "pump" are different parts.
+- Names and tags are compared exactly, so "Pump" and "pump" are different parts. Lists of them are sorted by their bytes, so capitals come first.
+- A call that changes the record saves it before it returns, even if the call is then refused. If nothing is unsaved, nothing is written.
+- If a save fails, the call fails as not saved, whatever other reason it had. A lock, release, dead test, confirmation, new permit or closing then has no effect. A live test and a reading take effect even so, with their suspensions.
+- After a failed save, each call that can change the record saves again, until one succeeds. That includes a call that's refused.
+- A restart suspends nothing by itself. Its reading acts as a refresh's would, permits from before still work, and numbering goes on.
+- At a restart, a silent controller's last report stands. One that the record doesn't know has to answer, and a start that's refused for that names only those. One that's left out is forgotten as if it gave an empty report.
+- A start is refused if the store can't load, if the record is damaged, or if the store can't save. The first two read no controller. One that's refused before saving leaves the store untouched.
+- Starting takes the store over. An older tracker never saves again, and its calls fail as taken over where they'd fail as not saved. It only finds out from a store that answers, so until then it may still give not saved.
+- If an older tracker saves while a new one is starting, the new one carries on from that save, and applies its own reading on top.
