@@ -34,6 +34,7 @@ Your program provides the `Controllers` port, whose `read(controller)` returns t
 | `entry(permit)` | Gives an open permit's number, equipment, points and any reason for its suspension. |
 | `missing_links()` | Lists the links that count but are in no controller's latest report. It reads no controller. |
 | `confirm_link_gone(from, to)` | Refreshes, and stops counting a missing link, until it's reported again. Its ends can be in either order. |
+| `locks()`, `live_parts()` | List every lock, by point and then tag, and every part with a standing live test, by name. They include parts that are no longer reported. |
 | `open_permits()`, `is_verified(point)`, `lock_tags(point)` | Show what's recorded. |
 
 A call that's refused fails with a `Refusal`, which prints as a sentence.

@@ -19,6 +19,7 @@ pub type Link = plant.Link
 pub type Report = plant.Report
 pub type Refusal = refusals.Refusal
 pub type Entry = permits.Entry
+pub type Lock = register.Lock
 pub type Suspension = permits.Suspension
 
 // Only a tracker can make a permit. Holding one shows that it was issued, and not that it's still
@@ -387,6 +388,25 @@ pub fn Tracker.lock_tags(self, point: Str) -> List<Text> {
   claim every tag: Text { result.has(tag) == @register.is_locked_by(point, tag) }
 
   if @register.locks.get(point) is some(tags) { tags.keys() } else { [] }
+}
+
+// Every lock, sorted by point and then tag, even on a part that's no longer reported.
+pub fn Tracker.locks(self) -> List<Lock> uses nothing {
+  claim every lock: Lock {
+    result.has(lock) == @register.is_locked_by(lock.point, lock.tag)
+  }
+
+  claim result.is_sorted()
+
+  @register.list_locks().sorted()
+}
+
+// Every part whose latest test was live, sorted by name, even if it's no longer reported.
+pub fn Tracker.live_parts(self) -> List<Text> uses nothing {
+  claim every name: Text { result.has(name) == @register.plant.found_live.has(name) }
+  claim result.is_sorted()
+
+  @register.plant.found_live.keys().sorted()
 }
 
 fn Tracker.permit(self, number: Int) -> Permit { serials.seal(@id, number) }

@@ -7,6 +7,8 @@ import ./plant { Link, Plant, Report }
 import ./reach
 import ./refusals { Refusal }
 
+pub data Lock is Ordered { point: Text, tag: Text }
+
 pub type Register {
   pub readonly plant: Plant,
   pub readonly locks: Map<Text, Set<Text>> = Map(),  // The tags of the locks on each point.
@@ -212,6 +214,21 @@ pub fn Register.entry(self, number: Int) -> read Entry? {
 
 pub fn Register.is_locked_by(self, point: Str, tag: Str) -> Bool {
   @locks.get(point) is some(tags) and tags.has(tag)
+}
+
+pub fn Register.list_locks(self) -> List<Lock> {
+  claim every lock: Lock { result.has(lock) == @is_locked_by(lock.point, lock.tag) }
+
+  var list = List<Lock>()
+  for point, tags in @locks {
+    invariant every lock: Lock {
+      list.has(lock) == (@is_locked_by(lock.point, lock.tag) and not _rest.has(lock.point))
+    }
+
+    list.append(tags.keys().map(tag => Lock { point, tag }))
+  }
+
+  list
 }
 
 pub spec fn Register.is_locked(self, point: Str) -> Bool {

@@ -308,6 +308,10 @@ fn expect_same_state(tracker: Tracker, permits: [Permit], model: Model) {
     expect tracker.lock_tags(name.name).sorted() == tags
   }
 
+  locks = model.locks.map(((point, tag)) => (Text(point.name), Text(tag.name)))
+  expect tracker.locks().map(lock => (lock.point, lock.tag)) == locks.sorted()
+  expect tracker.live_parts() == texts(model.found_live.keys()).sorted()
+
   missing = tracker.missing_links()
   for at, a in Name.all {
     for b in Name.all[at..] {

@@ -456,6 +456,21 @@ test "closing one of many permits leaves the others open, with their locks" {
   }
 }
 
+test "every lock and live test is listed in order, even if its part is no longer reported" {
+  var tracker = isolated_at(["main", "inlet", "bleed"])
+  tracker.apply_lock("main", "Zoe")
+  tracker.apply_lock("inlet", "al")
+  tracker.release_lock("bleed", "ana")
+  for part in ["pump", "main", "bleed", "feeder"] { tracker.record_live(part) }
+  tracker.record_dead("pump")
+  Controllers.apply(:set_report("power", Report { parts: [], links: [] }))
+  tracker.refresh()
+
+  locks = tracker.locks().map(lock => "{lock.point}/{lock.tag}")
+  expect locks == ["inlet/al", "inlet/ana", "main/Zoe", "main/ana"]
+  expect tracker.live_parts() == ["bleed", "feeder", "main"]
+}
+
 test "each refusal and suspension prints as a sentence that names what's wrong" {
   refusals: List<(Refusal, Text)> = [
     (:no_answer(["power", "water"]), "no answer from power, water"),
