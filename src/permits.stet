@@ -1,6 +1,7 @@
 // What's recorded of an open permit, and the rules for when it has to be suspended and which locks
 // it holds.
 
+import bytes { Bytes }
 import ./cuts
 import ./plant { Plant }
 import ./reach
@@ -8,6 +9,8 @@ import ./surveys { Survey }
 
 // `bypassed` holds a path from a source to the equipment that crosses none of the permit's points.
 pub type Suspension = lost_verification(Text) | bypassed(List<Text>) | equipment_not_reported
+
+pub Suspension is Bytes
 
 Suspension is Shown {
   fn text(self) -> Text {

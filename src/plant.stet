@@ -58,6 +58,33 @@ pub fn Plant.of(reports: [Report]) -> Plant {
   plant
 }
 
+// All that a plant knows and that the latest reports may not say.
+pub data Memory { links: List<Link>, neighbors: Map<Text, Set<Text>>, found_live: Set<Text> }
+
+pub fn Plant.memory(self) -> Memory {
+  Memory { links: @links, neighbors: @neighbors, found_live: @found_live }
+}
+
+// Carries on from what a plant knew, and takes in the latest report of every controller.
+pub fn Plant.restore(memory: Memory, reports: [Report]) -> Plant {
+  claim result.reflects(reports) and identical(result.found_live, memory.found_live)
+  claim every a: Text, b: Text {
+    result.is_linked(a, b) == (has_link(memory.links, a, b) or is_reported_link(reports, a, b))
+  }
+
+  var plant = Plant { found_live: memory.found_live }
+  add_links(edit plant.links, edit plant.neighbors, memory.links)
+
+  // The order of a part's neighbors decides which path a refusal names. Removing a link changes
+  // that order, so the links alone don't give it.
+  for name, in_order in memory.neighbors {
+    if plant.neighbors.get(name) == in_order { plant.neighbors[name] = in_order }
+  }
+
+  plant.observe(reports)
+  plant
+}
+
 // Takes in the latest report of every controller. They replace the parts, and add to the links.
 pub fn Plant.observe(edit self, reports: [Report]) {
   claim @reflects(reports) and identical(@found_live, old @found_live)

@@ -1,6 +1,7 @@
 // The record of a plant's locks, tests and permits, and the rules for changing it. It uses no
 // ports.
 
+import bytes { Bytes }
 import ./cuts
 import ./permits { Entry }
 import ./plant { Link, Plant, Report }
@@ -49,6 +50,58 @@ pub fn Register.new(reports: [Report]) -> Register {
   Register { plant: Plant.of(reports) }
 }
 
+// What's saved of a register. One that breaks these claims can't be read back.
+pub type Snapshot {
+  plant: plant.Memory,
+  locks: Map<Text, Set<Text>>,
+  verified: Set<Text>,
+  entries: List<Entry>,
+  last_number: Int,
+}
+  claim every entry in @entries {
+    every point in entry.points { has_lock(@locks, point) }
+  }
+
+  // allow(slow-guard): it's tested once for each start, and 10,000 open permits take milliseconds.
+  claim every i, entry in @entries {
+    entry.number <= @last_number and every j in 0..i { @entries[j].number < entry.number }
+  }
+
+  claim every point in @verified { has_lock(@locks, point) }
+
+pub Snapshot is Bytes
+
+pub fn Register.snapshot(self) -> Snapshot {
+  claim result.is_of(self)
+
+  Snapshot {
+    plant: @plant.memory(),
+    locks: @locks,
+    verified: @verified,
+    entries: @entries,
+    last_number: @last_number,
+  }
+}
+
+// Gives what the saved register would have become, had it observed these reports.
+pub fn Register.restore(saved: Snapshot, reports: [Report]) -> Register {
+  claim result.plant.reflects(reports)
+  claim every earlier: Register {
+    if saved.is_of(earlier) { result.has_observed(earlier, reports) }
+  }
+
+  restored = Plant.restore(saved.plant, reports)
+  var verified = copy saved.verified, entries = copy saved.entries
+  review(edit verified, edit entries, restored)
+  Register {
+    plant: restored,
+    locks: saved.locks,
+    verified,
+    entries,
+    last_number: saved.last_number,
+  }
+}
+
 // Takes in the latest report of every controller.
 pub fn Register.observe(edit self, reports: [Report]) {
   claim @plant.reflects(reports) and identical(@plant.found_live, old @plant.found_live)
@@ -60,10 +113,16 @@ pub fn Register.observe(edit self, reports: [Report]) {
   }
 
   claim permits.are_reviewed(old @entries, @entries, @plant, @verified)
+  claim @has_observed(old self, reports)
 
   @plant.observe(reports)
-  @verified.retain(point => @plant.is_point(point) and not @plant.is_source(point))
-  permits.suspend_unprotected(edit @entries, @plant, @verified)
+  review(edit @verified, edit @entries, @plant)
+}
+
+// Takes away each verification and each permit that the plant no longer bears out.
+inline fn review(edit verified: Set<Text>, edit entries: List<Entry>, plant: Plant) {
+  verified.retain(point => plant.is_point(point) and not plant.is_source(point))
+  permits.suspend_unprotected(edit entries, plant, verified)
 }
 
 // Takes the latest reports, since a link that's still in one of them isn't gone.
@@ -253,4 +312,28 @@ pub spec fn Register.follows(self, earlier: Register) -> Bool {
     entry.number > earlier.last_number
       or any before in earlier.entries { permits.may_become(before, entry) }
   }
+}
+
+// The register is the earlier one, changed by these reports and by nothing else.
+pub spec fn Register.has_observed(self, earlier: Register, reports: [Report]) -> Bool {
+  @plant.reflects(reports)
+    and @plant.adds_links(earlier.plant, reports)
+    and identical(@plant.found_live, earlier.plant.found_live)
+    and identical(@locks, earlier.locks)
+    and @last_number == earlier.last_number
+    and permits.are_reviewed(earlier.entries, @entries, @plant, @verified)
+    and every point: Text {
+      @verified.has(point)
+        == (earlier.verified.has(point) and @plant.is_point(point) and not @plant.is_source(point))
+    }
+}
+
+pub spec fn Snapshot.is_of(self, register: Register) -> Bool {
+  identical(@plant.links, register.plant.links)
+    and identical(@plant.neighbors, register.plant.neighbors)
+    and identical(@plant.found_live, register.plant.found_live)
+    and identical(@locks, register.locks)
+    and identical(@verified, register.verified)
+    and identical(@entries, register.entries)
+    and @last_number == register.last_number
 }

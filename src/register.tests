@@ -176,3 +176,32 @@ test "only a dead test clears a live one" {
   register.record_dead("feeder")
   expect register.issue("pump") succeeds
 }
+
+fn restored(register: Register, reports: [Report]) -> Register {
+  saved = bytes.try_decode<Snapshot>(bytes.encode(register.snapshot())) else panic("it reads back")
+  Register.restore(saved, reports)
+}
+
+test "a restored register is what the saved one becomes on the same reports" {
+  var register = isolated_at(["main", "feeder", "inlet"])
+  register.close(register.issue("pump"))
+  _ = register.issue("pump")
+  register.record_live("main")
+  reports = each([station()].list(), energized("feeder"), without("inlet"), without("pump"))
+
+  again = restored(register, reports)
+  register.observe(reports)
+  expect again == register
+}
+
+test "a restored register names the same open path, even after a link was confirmed gone" {
+  supplies = ["north", "east", "west"].flat_map(name => chain([name, "pump"]))
+  var register = Register([Report { parts: [], links: supplies }])
+  reports = [Report { parts: [dead("pump", :equipment)], links: [] }]
+  register.observe(reports)
+  register.confirm_link_gone("north", "pump", reports)
+
+  var again = restored(register, reports)
+  expect register.issue("pump") fails :not_isolated(["west", "pump"])
+  expect again.issue("pump") fails :not_isolated(["west", "pump"])
+}
