@@ -1,4 +1,4 @@
-// Scripted controllers, for the tests of programs that use this package.
+// Scripted controllers and a scripted store, for the tests of programs that use this package.
 
 // `energize` and `de_energize` name a part, and the rest name a controller. A change affects only
 // what it names, so energy doesn't spread along the links.
@@ -149,4 +149,60 @@ pub fn pump_station() -> ScriptedControllers {
 
 fn sample_part(name: Str, kind: Kind) -> Part { Part { name, kind, is_energized: kind == :source } }
 
-with Controllers = replaceable(pump_station())
+// A fault lasts until `recover`, and damage until the record is replaced.
+pub type StoreChange =
+  | fail_loads
+  | fail_saves
+  | save_but_report_failure
+  | recover
+  | change_byte(at: Int)
+  | cut_to(size: Int)
+  | set_record(List<u8>?)
+
+type SaveFault = is_lost | lands
+
+// It starts with no record.
+pub shared type ScriptedStore {
+  pub readonly record: List<u8>? = none,
+  pub readonly write_count: Int = 0,  // The saves that landed, whatever they reported.
+  can_load: Bool = true,
+  save_fault: SaveFault? = none,
+}
+
+pub fn ScriptedStore.new() -> ScriptedStore { ScriptedStore {} }
+
+// It panics if there's no such byte to change or cut off, since a test could then pass without any
+// damage.
+pub fn ScriptedStore.apply(edit self, take change: StoreChange) {
+  match change {
+    :fail_loads => @can_load = false
+    :fail_saves => @save_fault = :is_lost
+    :save_but_report_failure => @save_fault = :lands
+    :recover => {
+      @can_load = true
+      @save_fault = none
+    }
+    :change_byte(at) | :cut_to(at) => {
+      edit record = @record else panic("the script damages a record that doesn't exist")
+      if not (0 <= at < record.size) { panic("the script names a byte that isn't in the record") }
+      if change is :cut_to(_) { record.truncate(at) } else { record[at] ^= 1 }
+    }
+    :set_record(record) => @record = record
+  }
+}
+
+pub ScriptedStore is Store {
+  fn load(self) -> Store.load {
+    if @can_load { :loaded(@record) } else { :failed }
+  }
+
+  fn save(edit self, record: [u8], expected: [u8]?) -> Store.save {
+    if @save_fault is :is_lost { return :failed }
+    if @record != expected { return :changed(@record) }
+    @record = copy record
+    @write_count += 1
+    if @save_fault is :lands { :failed } else { :saved }
+  }
+}
+
+with Controllers = replaceable(pump_station()), Store = replaceable(ScriptedStore())

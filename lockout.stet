@@ -38,6 +38,16 @@ pub port Controllers {
   read(controller: Str) within 5s -> report(Report) | offline
 }
 
+// A program that uses a StoredTracker provides this. It holds one record or none, and an empty
+// record is still a record. README.md says what it has to guarantee.
+pub port Store {
+  load() within forever -> loaded(List<u8>?) | failed
+
+  // In one step, it compares what it holds with `expected`, and replaces it if they're the same. If
+  // they aren't, it answers with what it holds. `saved` means that a power cut won't undo it.
+  save(record: [u8], expected: [u8]?) keeps within forever -> saved | changed(List<u8>?) | failed
+}
+
 // It's unique because a copy could release a lock that the original's permits rely on.
 pub unique type Tracker {
   id: Uuid,
