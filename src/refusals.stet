@@ -12,6 +12,10 @@ pub type Refusal =
   | permit_not_open
   | link_still_reported(from: Text, to: Text)
   | no_such_link(from: Text, to: Text)
+  | not_saved
+  | taken_over
+  | not_loaded
+  | damaged_record
 
 Refusal is Shown {
   fn text(self) -> Text {
@@ -29,6 +33,10 @@ Refusal is Shown {
       :permit_not_open => "the permit is closed, or came from another tracker"
       :link_still_reported(from, to) => "the link {from} - {to} is still reported"
       :no_such_link(from, to) => "there's no link {from} - {to}"
+      :not_saved => "the record was not saved"
+      :taken_over => "a newer tracker has taken over the store"
+      :not_loaded => "the store couldn't load the record"
+      :damaged_record => "the record is damaged"
     }
   }
 }

@@ -525,4 +525,8 @@ table kind_of(refusal: Refusal) -> Int {
   :permit_not_open           => 9
   :link_still_reported(_, _) => 10
   :no_such_link(_, _)        => 11
+  :not_saved                 => 12
+  :taken_over                => 13
+  :not_loaded                => 14
+  :damaged_record            => 15
 }

@@ -485,6 +485,10 @@ test "each refusal and suspension prints as a sentence that names what's wrong" 
     (:permit_not_open, "the permit is closed, or came from another tracker"),
     (:link_still_reported("main", "pump"), "the link main - pump is still reported"),
     (:no_such_link("main", "pump"), "there's no link main - pump"),
+    (:not_saved, "the record was not saved"),
+    (:taken_over, "a newer tracker has taken over the store"),
+    (:not_loaded, "the store couldn't load the record"),
+    (:damaged_record, "the record is damaged"),
   ]
 
   suspensions: List<(Suspension, Text)> = [
