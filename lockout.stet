@@ -5,12 +5,17 @@ pub module
 // A panic would lose the record of every lock and permit.
 must only panic explicitly
 
+part src/stored
+
+import bytes { Bytes }
 import uuid { Uuid }
 import ./src/cuts
 import ./src/permits
 import ./src/plant
+import ./src/records { Record, Stamp }
 import ./src/refusals
-import ./src/register { Register }
+import ./src/register { Register, Snapshot }
+import ./src/saver { Saver }
 import ./src/serials
 
 pub type Kind = plant.Kind
@@ -160,20 +165,23 @@ pub fn Tracker.refresh(edit self) fails Refusal uses Controllers {
 
   var silent = List<Text>()
   for at, controller in @controllers {
-    match Controllers.read(controller) {
-      :report(report) => @reports[at] = report
-      // It may be incomplete, so it can't replace the last report, but a hazard in it is real.
-      :cut_short(:report(partial)) => {
-        @reports[at] = plant.merge(@reports[at], partial)
-        silent.push(controller)
-      }
-      :offline | :timed_out | :canceled | :malformed | :cut_short(:offline) =>
-        silent.push(controller)
-    }
+    answer = Controllers.read(controller)
+    if answer is not :report(_) { silent.push(controller) }
+    take_in(edit @reports[at], answer)
   }
 
   @register.observe(@reports)
   if not silent.is_empty() { fail :no_answer(silent) }
+}
+
+// Brings a controller's latest report up to date with its answer.
+inline fn take_in(edit latest: Report, take answer: Controllers.read) {
+  match take answer {
+    :report(report) => latest = report
+    // It may be incomplete, so it can't replace the last report, but a hazard in it is real.
+    :cut_short(:report(partial)) => latest = plant.merge(latest, partial)
+    :offline | :timed_out | :canceled | :malformed | :cut_short(:offline) => {}
+  }
 }
 
 // Records that a missing link is really gone, if a fresh reading agrees. Its ends can be given in

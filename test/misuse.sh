@@ -52,8 +52,10 @@ cat > expected <<'END'
 pub fn Tracker.new(controllers: [Str]) -> Tracker fails Refusal
 pub fn Tracker.issue(edit self, equipment: Str) -> Permit fails Refusal
 pub fn Tracker.open_permits(self) -> List<Permit>
+pub fn StoredTracker.new(controllers: [Str]) -> StoredTracker fails Refusal
+pub fn StoredTracker.issue(edit self, equipment: Str) -> Permit fails Refusal
 END
 
 (cd "$package" && stet doc lockout.stet --quiet) > interface 2> doc.log
-grep -E '(->.*|\bedit \w+: [^,]*)\b(Issued|Permit|Serial|Tracker)\b' interface > actual || true
+grep -E '(->.*|\bedit \w+: [^,]*)\b(Issued|Permit|Serial|Tracker|StoredTracker)\b' interface > actual || true
 diff expected actual
