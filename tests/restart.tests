@@ -1,6 +1,8 @@
 // These see a stored tracker, and the scripted store, as their users do.
 
-import lockout { Controllers, Report, Store, StoredTracker }
+import lockout { Controllers, Link, Report, Store, StoredTracker, Tracker }
+import sim
+import tasks
 
 with lockout
 
@@ -161,4 +163,188 @@ test "a start is refused if the record is damaged or can't be loaded, and leaves
 
   Store.apply(:recover)
   expect start().tracker.is_verified("feeder")
+}
+
+fn report_of(controller: Str) -> Report {
+  :report(report) = Controllers.read(controller) else panic("the controller is online")
+  report
+}
+
+test "a first start needs every controller, and a store that saves" {
+  Controllers.apply(:go_offline("water"))
+  expect start() fails :no_answer(["water"])
+  Controllers.apply(:come_online("water"))
+  Store.apply(:fail_saves)
+  expect start() fails :not_saved
+  expect Store.record is none
+
+  Store.apply(:recover)
+  _ = start()
+  expect Store.write_count == 1
+}
+
+test "a start that can't save leaves the running tracker in charge" {
+  var stored = start()
+  Store.apply(:fail_saves)
+  expect start() fails :not_saved
+  Store.apply(:recover)
+  expect stored.apply_lock("main", "ana") succeeds
+}
+
+test "a load that gets no answer isn't taken for an empty store" {
+  _ = isolated_at(["feeder"])
+  Store.load.answer_next(each(:timed_out, :canceled, :malformed))
+  expect start() fails :not_loaded
+}
+
+test "each silent controller keeps its own report, however they're now named" {
+  var stored = isolated_at(["feeder", "inlet"])
+  permit = stored.issue("pump")
+  for controller in ["power", "water"] { Controllers.apply(:go_offline(controller)) }
+  expect StoredTracker(["steam", "water", "gas"]) fails :no_answer(["steam", "gas"])
+  stored = StoredTracker(each(["water", "power"].list(), ["water", "power", "water"].list()))
+  expect stored.tracker.is_active(permit) and missing_links(stored) == []
+
+  Controllers.apply(:come_online("power"))
+  expect stored.refresh() fails :no_answer(_)
+  expect stored.tracker.is_active(permit) and missing_links(stored) == []
+}
+
+test "a new controller can take an old one's place without suspending anything" {
+  var stored = isolated_at(["feeder", "inlet"])
+  permit = stored.issue("pump")
+  Controllers.read.answer_next(:report(report_of("water")))
+  stored = StoredTracker(["hydraulics", "power"])
+  expect stored.tracker.is_active(permit) and missing_links(stored) == []
+  expect StoredTracker(["hydraulics", "power"]) succeeds
+}
+
+test "a controller that was left out has to answer when it comes back" {
+  _ = start()
+  _ = StoredTracker(["power"])
+  Controllers.apply(:go_offline("water"))
+  expect start() fails :no_answer(["water"])
+}
+
+test "a report that's cut short at a restart adds to the last one, and won't do for a new one" {
+  var stored = isolated_at(["feeder", "inlet"])
+  permit = stored.issue("pump")
+  partial = Report { parts: [], links: [Link { from: "tank", to: "pump" }] }
+  Controllers.read.answer_next(:cut_short(:report(partial)))
+  expect StoredTracker(["steam", "power", "water"]) fails :no_answer(["steam"])
+
+  Controllers.read.answer_next(:cut_short(:report(partial)))
+  stored = start()
+  expect stored.tracker.entry(permit)?.suspension == :bypassed(["tank", "pump"])
+  expect stored.tracker.is_verified("feeder") and missing_links(stored) == []
+}
+
+test "a refused call saves its reading, or else fails as not saved" {
+  var stored = isolated_at(["feeder", "inlet"])
+  permit = stored.issue("pump")
+  Controllers.apply(:energize("feeder"))
+  Controllers.apply(:de_energize("feeder"))
+  if each(false, true) {
+    expect stored.issue("pump") fails :not_isolated(["feeder", "pump"])
+  } else {
+    Store.apply(:fail_saves)
+    expect stored.issue("pump") fails :not_saved
+    expect stored.apply_lock("pump", "ana") fails :not_saved
+    expect not stored.tracker.is_active(permit)
+    Store.apply(:recover)
+    expect stored.apply_lock("pump", "ana") fails :not_a_point("pump")
+  }
+
+  expect start().tracker.entry(permit)?.suspension == :lost_verification("feeder")
+}
+
+test "a dead test that isn't saved leaves a live test standing, but its reading takes effect" {
+  var stored = isolated_at(["feeder", "inlet"])
+  permit = stored.issue("pump")
+  stored.apply_lock("main", "ana")
+  stored.record_live("main")
+  Controllers.apply(:energize("inlet"))
+  Store.apply(:fail_saves)
+  expect stored.record_dead("main") fails :not_saved
+  expect stored.tracker.live_parts() == ["main"] and not stored.tracker.is_verified("main")
+  expect stored.tracker.entry(permit)?.suspension == :lost_verification("inlet")
+}
+
+test "an older tracker still suspends its own permits, and writes nothing" {
+  var older = isolated_at(["feeder", "inlet"])
+  permit = older.issue("pump")
+  _ = start()
+  record = Store.record
+  expect older.refresh() succeeds
+  expect older.apply_lock("pump", "ana") fails :not_a_point("pump")
+  expect older.record_live("pump") fails :taken_over
+  expect not older.tracker.is_active(permit)
+  expect older.close(permit) fails :taken_over
+  expect older.refresh() fails :taken_over
+  expect older.tracker.open_permits().size == 1 and Store.record == record
+}
+
+test "a permit means nothing to a tracker that has another record, or none" {
+  var stored = isolated_at(["feeder", "inlet"])
+  permit = stored.issue("pump")
+  Store.apply(:set_record(none))
+  var other = isolated_at(["feeder", "inlet"])
+  _ = other.issue("pump")
+  expect other.close(permit) fails :permit_not_open
+  expect stored.close(permit) fails :taken_over
+  expect Tracker(["power", "water"]).entry(permit) is none
+}
+
+// Each answer takes a second to arrive, so that other trackers can act in the meantime.
+type SlowNetwork {}
+
+SlowNetwork is Controllers {
+  fn read(self, controller: Str) -> Controllers.read {
+    answer = Controllers.read(controller)
+    _ = tasks.sleep(1s)
+    answer
+  }
+}
+
+test "a start keeps both its own reading and what an older tracker saved in the meantime" {
+  sim.set_max_delay(0ms)
+  var older = isolated_at(["feeder", "inlet"])
+  permit = older.issue("pump")
+  Controllers.apply(:energize("feeder"))
+  Controllers.apply(:de_energize("feeder"))
+  (_, newer) = tasks.all(
+    () => {
+      _ = tasks.sleep(500ms)
+      older.record_live("bleed")
+    },
+    () => with Controllers = SlowNetwork {} { start() },
+  )
+
+  expect newer.tracker.live_parts() == ["bleed"]
+  expect newer.tracker.entry(permit)?.suspension == :bypassed(["bleed", "pump"])
+  expect not newer.tracker.is_verified("feeder")
+  expect older.apply_lock("main", "ana") fails :taken_over
+}
+
+// Starts a tracker and applies three locks. Returns the tags of those that were accepted.
+fn lock_main(name: Str) -> List<Text> {
+  var stored = start() catch _ { return [] }
+  ["1", "2", "3"].map(n => "{name} {n}").filter(tag => {
+    {
+      stored.apply_lock("main", tag)
+      true
+    } catch _ {
+      false
+    }
+  })
+}
+
+test "whatever calls are lost or late, trackers that run at once lose no lock that was accepted" {
+  _ = start()
+  var accepted = List<Text>()
+  simulate(() => {
+    accepted = tasks.map(["ana", "ben", "cy"], name => lock_main(name)).flat_map(tags => tags)
+  })
+
+  expect Set.of(start().tracker.lock_tags("main")).has_all(Set.of(accepted))
 }
