@@ -1,6 +1,7 @@
 // Runs a tracker beside a plain model of the rules, which lists paths one by one.
 
 import lockout { Controllers, Kind, Link, Part, Permit, Refusal, Report, Suspension, Tracker }
+import lockout { Store, StoredTracker }
 import random
 
 // The parts of the fakes' pump station, and two more that can be added to it.
@@ -137,8 +138,8 @@ fn Model.read_controllers(edit self, cut_short: Report? = none) -> List<Text> {
   var silent = List<Text>()
   for at, controller in Controller.all {
     if at == 0 and cut_short is some(partial) {
-      @known[at].parts.extend(partial.parts)
-      @known[at].links.extend(partial.links)
+      @known[at].parts = Set.of(@known[at].parts + partial.parts).keys()
+      @known[at].links = Set.of(@known[at].links + partial.links).keys()
       silent.push(controller.name)
     } else if @offline.has(controller) {
       silent.push(controller.name)
@@ -333,12 +334,16 @@ fn expect_same_state(tracker: Tracker, permits: [Permit], model: Model) {
 }
 
 // Starts from these reports, with every controller online.
-fn expect_agreement(reports: [Report], steps: [Step]) -> Model {
+fn Model.new(reports: [Report]) -> Model {
   links = Set.of(reports.flat_map(report => report.links))
   var model = Model { actual: copy reports, known: copy reports, links }
   model.publish_reports()
   for controller in Controller.all { model.change_plant(:come_online(controller)) }
+  model
+}
 
+fn expect_agreement(reports: [Report], steps: [Step]) -> Model {
+  var model = Model(reports)
   var tracker = Tracker(["power", "water"]), permits = List<Permit>()
   for step in steps {
     refusal: Refusal? = {
@@ -486,7 +491,7 @@ fn work(edit rng: random.Rng) -> List<Step> {
 }
 
 // Generated steps soon leave the plant too damaged for a permit, so here the damage gets undone.
-fn long_shift(seed: Int) -> Model {
+fn shift_steps(seed: Int) -> List<Step> {
   var rng = random.new(seed), steps = copy opening
   for _ in 0..70 {
     (harm, repair) = damage(edit rng)
@@ -495,8 +500,10 @@ fn long_shift(seed: Int) -> Model {
     steps.append(harm.flat_map(change => confirmation(change)) + work(edit rng))
   }
 
-  expect_agreement(station_reports(), steps)
+  steps
 }
+
+fn long_shift(seed: Int) -> Model { expect_agreement(station_reports(), shift_steps(seed)) }
 
 test "a tracker agrees with the model through a long shift" {
   model = long_shift(each(0..11))
@@ -529,4 +536,188 @@ table kind_of(refusal: Refusal) -> Int {
   :taken_over                => 13
   :not_loaded                => 14
   :damaged_record            => 15
+}
+
+type Saves = work | get_lost | land_but_fail
+type StoredStep = step(Step) | restart | from_now_on(Saves)
+
+data StoredModel {
+  running: Model,
+  in_store: Model,
+  saves: Saves = :work,
+  has_failed_save: Bool = false,  // Since the last one that succeeded.
+  is_taken_over: Bool = false,
+  knows_it_is_taken_over: Bool = false,
+  refusals: List<Refusal> = [],
+}
+
+// This model's real plant, with all that the other has recorded.
+fn Model.with_record_of(self, other: Model) -> Model {
+  Model { ..other, actual: @actual, pulses: @pulses, offline: @offline }
+}
+
+// Returns the refusal, if the save fails.
+fn StoredModel.save(edit self) -> Refusal? {
+  @has_failed_save = @is_taken_over or @saves != :work
+  if @saves != :get_lost {
+    if @is_taken_over { @knows_it_is_taken_over = true } else { @in_store = @running }
+  }
+
+  if @knows_it_is_taken_over { :taken_over } else if @has_failed_save { :not_saved } else { none }
+}
+
+fn StoredModel.run(edit self, step: Step) -> List<Refusal> {
+  before = copy @running
+  refusals = @running.run(step)
+  is_call = step is not :change(_) and not (step is :close(_) and before.permits.is_empty())
+  is_changed = @running != @running.with_record_of(before)
+  if not is_call or not (is_changed or @has_failed_save) { return refusals }
+  failure = @save() else return refusals
+
+  match step {
+    :lock(_, _) | :release(_, _) | :close(_) => @running = before
+    :test_dead(_) | :confirm_gone(_, _) | :issue(_) => {
+      @running = before
+      _ = @running.read_controllers()
+    }
+    :test_live(_) | :refresh | :refresh_cut_short(_) | :change(_) => {}
+  }
+
+  [failure]
+}
+
+// If the start is refused, the older tracker stays in use.
+fn StoredModel.restart(edit self) -> List<Refusal> {
+  var newer = @running.with_record_of(@in_store)
+  _ = newer.read_controllers()
+  if @saves != :get_lost { @in_store = newer }
+  if @saves == :work {
+    self = StoredModel { running: newer, in_store: newer, refusals: @refusals }
+    return []
+  }
+
+  @running = newer.with_record_of(@running)
+  if @saves == :land_but_fail { @is_taken_over = true }
+  [:not_saved]
+}
+
+fn run_stored(edit stored: StoredTracker, edit permits: List<Permit>, model: Model, step: Step)
+    fails Refusal {
+  match step {
+    :lock(point, tag) => stored.apply_lock(point.name, tag.name)
+    :release(point, tag) => stored.release_lock(point.name, tag.name)
+    :test_dead(point) => stored.record_dead(point.name)
+    :test_live(point) => stored.record_live(point.name)
+    :refresh => stored.refresh()
+    :refresh_cut_short(name) => {
+      Controllers.read.answer_next(:cut_short(:report(model.partial_report(name))))
+      stored.refresh()
+    }
+    :confirm_gone(a, b) => stored.confirm_link_gone(a.name, b.name)
+    :issue(equipment) => permits.push(stored.issue(equipment.name))
+    :close(pick) => if not permits.is_empty() { stored.close(permits[Int(pick) % permits.size]) }
+    :change(_) => {}
+  }
+}
+
+fn expect_stored_agreement(steps: [StoredStep]) -> StoredModel {
+  first = Model(station_reports())
+  var model = StoredModel { running: first, in_store: first }
+  var stored = StoredTracker(["power", "water"]), permits = List<Permit>()
+  for step in steps {
+    refusal: Refusal? = {
+      match step {
+        :step(inner) => run_stored(edit stored, edit permits, model.running, inner)
+        :restart => stored = StoredTracker(["power", "water"])
+        :from_now_on(:work) => Store.apply(:recover)
+        :from_now_on(:get_lost) => Store.apply(:fail_saves)
+        :from_now_on(:land_but_fail) => Store.apply(:save_but_report_failure)
+      }
+
+      none
+    } catch reason {
+      reason
+    }
+
+    if step is :from_now_on(saves) { model.saves = saves }
+    expected = match step {
+      :step(inner) => model.run(inner)
+      :restart => model.restart()
+      :from_now_on(_) => List<Refusal>()
+    }
+
+    if refusal is some(reason) {
+      expect expected.has(reason)
+      model.refusals.push(reason)
+    } else {
+      expect expected == []
+    }
+
+    // A restart can show a permit that seemed not to be saved.
+    if permits.size < model.running.permits.size {
+      permits.push(stored.tracker.open_permits().last() else panic("that permit is open"))
+    }
+
+    expect_same_state(stored.tracker, permits, model.running)
+  }
+
+  model
+}
+
+test "a stored tracker agrees with the model, through restarts and failed saves" (
+  steps: List<StoredStep>,
+) {
+  _ = expect_stored_agreement(opening.map(step => StoredStep.step(step)) + steps + [:restart])
+}
+
+test "a stored tracker agrees with the model through a long shift" {
+  seed = each(0..6)
+  var rng = random.new(seed), steps = List<StoredStep>()
+  for step in shift_steps(seed) {
+    steps.push(:step(step))
+    match rng.below(24) {
+      0 => steps.push(:from_now_on(:get_lost))
+      1 => steps.push(:from_now_on(:land_but_fail))
+      2..=9 => steps.push(:from_now_on(:work))
+      10..=13 => steps.push(:restart)
+      else => {}
+    }
+  }
+
+  model = expect_stored_agreement(steps)
+  expect model.running.permits.size > 3
+  expect model.refusals.has(:not_saved) and model.refusals.has(:taken_over)
+}
+
+// The model allows any true path or reason, so this compares the very ones that are given.
+fn shown(tracker: Tracker) -> Text {
+  entries = tracker.open_permits().filter_map(permit => copy tracker.entry(permit))
+  reasons = entries.filter_map(entry => entry.suspension)
+  "{entries.map(entry => entry.points.keys())} {reasons} {tracker.missing_links()}"
+}
+
+test "a restart after every step changes no answer that a refresh wouldn't" {
+  steps = shift_steps(each(0..4))
+  var expected = List<Text>()
+  with Controllers = lockout.pump_station() {
+    var model = Model(station_reports())
+    var tracker = Tracker(["power", "water"]), permits = List<Permit>()
+    for step in steps {
+      if step is :change(change) { model.change_plant(change) }
+      run(edit tracker, edit permits, model, step) catch refusal { expected.push("{refusal}") }
+      tracker.refresh() catch :no_answer(_) {}
+      expected.push(shown(tracker))
+    }
+  }
+
+  var model = Model(station_reports()), answers = List<Text>()
+  var stored = StoredTracker(["power", "water"]), permits = List<Permit>()
+  for step in steps {
+    if step is :change(change) { model.change_plant(change) }
+    run_stored(edit stored, edit permits, model, step) catch refusal { answers.push("{refusal}") }
+    stored = StoredTracker(["power", "water"])
+    answers.push(shown(stored.tracker))
+  }
+
+  expect answers == expected
 }
