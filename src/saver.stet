@@ -1,6 +1,6 @@
 // Saves one tracker's records, from when it takes the store over until a newer tracker does.
 
-import /lockout { Store }
+import ../lockout { Store }
 import ./records { Record, Stamp }
 import ./refusals { Refusal }
 

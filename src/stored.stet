@@ -49,7 +49,8 @@ fn starting_point(found: [u8]?) -> (Stamp, Contents) fails Refusal {
 
   record = records.read(saved) else fail :damaged_record
   contents = bytes.try_decode<Contents>(record.contents) else fail :damaged_record
-  (Stamp { ..record.stamp, start: record.stamp.start + 1, save: 0 }, contents)
+  start = Size.of(record.stamp.start + 1) else fail :damaged_record
+  (Stamp { ..record.stamp, start, save: 0 }, contents)
 }
 
 fn resume(id: Uuid, saved: Contents, controllers: [Str], answers: [Controllers.read]) -> Tracker

@@ -1,7 +1,10 @@
 // Runs a built tracker on a plant of 200,000 parts: a line of 100,000 pieces of equipment behind
-// one valve, and 50,000 pumps that each have a breaker on one grid.
+// one valve, and 50,000 pumps that each have a breaker on one grid. It does so with no store, and
+// then with one on a real disk.
 
-import lockout { Controllers, Kind, Link, Part, Report, Tracker }
+import io
+import lockout { Controllers, Kind, Link, Part, Report, Store, StoredTracker, Tracker }
+import /demo/disk_store { DiskStore }
 
 const line_length = 100_000
 const pump_count = 50_000
@@ -33,7 +36,7 @@ fn large_report() -> Report {
   report
 }
 
-fn main() {
+fn run_in_memory() {
   var site = Site { report: large_report() }
   var tracker = with Controllers = site { Tracker(["site"]) }
   with Controllers = site {
@@ -63,4 +66,47 @@ fn main() {
   site.report = Report { parts: [], links: [] }
   with Controllers = site { tracker.confirm_link_gone("line 1", "pump 1") }
   if tracker.missing_links().size != link_count - 1 { panic("every other link should be missing") }
+}
+
+fn run_with_store() {
+  var site = Site { report: large_report() }
+  var older = with Controllers = site { StoredTracker(["site"]) }
+  permit = with Controllers = site {
+    older.apply_lock("line 0", "ana")
+    older.record_dead("line 0")
+    older.issue("line {line_length}")
+  }
+
+  site.report.links.push(Link { from: "pump 1", to: "line 1" })
+  var newer = with Controllers = site { StoredTracker(["site"]) }
+  if newer.tracker.entry(permit)?.suspension is not some(:bypassed(_)) {
+    panic("the restart's reading should suspend the permit")
+  }
+
+  var is_taken_over = false
+  older.close(permit) catch :taken_over { is_taken_over = true }
+  if not is_taken_over { panic("the older tracker shouldn't be able to save") }
+
+  link_count = site.report.links.size
+  newer.close(permit)
+  newer.release_lock("line 0", "ana")
+  newer.record_live("pump 0")
+  site.report = Report { parts: [], links: [] }
+  with Controllers = site {
+    newer.refresh()
+    newer.confirm_link_gone("line 1", "pump 1")
+    last = StoredTracker(["site"])
+    if last.tracker.missing_links().size != link_count - 1
+        or last.tracker.live_parts() != ["pump 0"]
+        or not last.tracker.locks().is_empty() {
+      panic("a restart should keep the missing links, the live test and the release")
+    }
+  }
+}
+
+fn main() {
+  run_in_memory()
+  io.with_temp_folder(folder => {
+    with Store = DiskStore { path: "{folder}/register" } { run_with_store() }
+  })
 }

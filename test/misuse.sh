@@ -14,7 +14,7 @@ echo "  may use Clock, Random" >> package.stet
 
 check() {
   printf '%s\n' "import json" "import uuid { Uuid }" \
-    "import plant/lockout { Permit, Serial, Tracker }" "$1" > attempt.stet
+    "import plant/lockout { Permit, Serial, StoredTracker, Tracker }" "$1" > attempt.stet
   stet check attempt.stet > check.log 2>&1
 }
 
@@ -45,6 +45,15 @@ expect_rejected not-a-place 'pub fn f(edit t: Tracker, p: Permit) {
 for field in id controllers reports register; do
   expect_rejected private-field "pub fn f(t: Tracker) { _ = t.$field }"
 done
+
+# Nor can anyone get at a stored tracker's own tracker, to change it with no save.
+check 'pub fn f(s: StoredTracker, p: Permit) -> Bool { s.tracker.is_active(p) }' ||
+  { cat check.log; exit 1; }
+
+expect_rejected unmet-trait 'pub fn f(s: StoredTracker) -> StoredTracker { copy s }'
+expect_rejected private-field 'pub fn f(s: StoredTracker) { _ = s.saver }'
+expect_rejected private-field 'pub fn f(edit s: StoredTracker) { s.tracker.refresh() }'
+expect_rejected private-field 'pub fn f(take s: StoredTracker) -> Tracker { take s.tracker }'
 
 # A new function could hand out a permit or a second tracker, or change a tracker without being a
 # method, which the claims on `every method` wouldn't see. Add to this list only with that in mind.
