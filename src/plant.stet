@@ -15,8 +15,8 @@ fn Link.reversed(self) -> Link { Link { from: @to, to: @from } }
 pub data Report { parts: List<Part>, links: List<Link> }
 
 // All that either report says. Nothing is listed twice, so repeating a merge doesn't grow it.
-pub fn merge(a: Report, b: Report) -> Report {
-  claim is_union(result, a, b)
+pub fn merge(take a: Report, b: Report) -> Report {
+  claim is_union(result, old a, b)
 
   Report { parts: Set.of(a.parts + b.parts).keys(), links: Set.of(a.links + b.links).keys() }
 }
