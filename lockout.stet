@@ -444,6 +444,14 @@ spec fn Tracker.has_read(self, earlier: [Report]) -> Bool {
     }
 }
 
+spec fn has_taken_in(latest: Report, earlier: Report, answer: Controllers.read) -> Bool {
+  match answer {
+    :report(report) => latest == report
+    :cut_short(:report(partial)) => plant.is_union(latest, earlier, partial)
+    else => latest == earlier
+  }
+}
+
 spec fn all_answered() -> Bool {
   every call in Controllers.read.calls { call.result is :report(_) }
 }

@@ -50,7 +50,7 @@ pub fn Register.new(reports: [Report]) -> Register {
   Register { plant: Plant.of(reports) }
 }
 
-// What's saved of a register. One that breaks these claims can't be read back.
+// What's saved of a register.
 pub type Snapshot {
   plant: plant.Memory,
   locks: Map<Text, Set<Text>>,
@@ -58,21 +58,44 @@ pub type Snapshot {
   entries: List<Entry>,
   last_number: Int,
 }
-  claim every entry in @entries {
-    every point in entry.points { has_lock(@locks, point) }
-  }
-
-  // allow(slow-guard): it's tested once for each start, and 10,000 open permits take milliseconds.
-  claim every i, entry in @entries {
-    entry.number <= @last_number and every j in 0..i { @entries[j].number < entry.number }
-  }
-
-  claim every point in @verified { has_lock(@locks, point) }
 
 pub Snapshot is Bytes
 
+pub fn Snapshot.is_sound(self) -> Bool {
+  claim result == @keeps_rules()
+
+  for at, entry in @entries {
+    invariant every i in 0..at { @has_sound_entry(i) }
+
+    if entry.number > @last_number { return false }
+    if at > 0 and @entries[at - 1].number >= entry.number { return false }
+    for point in entry.points {
+      if not has_lock(@locks, point) { return false }
+    }
+  }
+
+  for point in @verified {
+    if not has_lock(@locks, point) { return false }
+  }
+
+  true
+}
+
+// These are the rules of a register that a reading doesn't restore.
+pub spec fn Snapshot.keeps_rules(self) -> Bool {
+  (every i in 0..@entries.size { @has_sound_entry(i) })
+    and every point in @verified { has_lock(@locks, point) }
+}
+
+spec fn Snapshot.has_sound_entry(self, at: Int) -> Bool {
+  @entries.get(at) is some(entry)
+    and entry.number <= @last_number
+    and (every j in 0..at { @entries[j].number < entry.number })
+    and every point in entry.points { has_lock(@locks, point) }
+}
+
 pub fn Register.snapshot(self) -> Snapshot {
-  claim result.is_of(self)
+  claim result.is_of(self) and result.keeps_rules()
 
   Snapshot {
     plant: @plant.memory(),
@@ -85,6 +108,7 @@ pub fn Register.snapshot(self) -> Snapshot {
 
 // Gives what the saved register would have become, had it observed these reports.
 pub fn Register.restore(saved: Snapshot, reports: [Report]) -> Register {
+  proved require saved.keeps_rules()
   claim result.plant.reflects(reports)
   claim every earlier: Register {
     if saved.is_of(earlier) { result.has_observed(earlier, reports) }
@@ -314,26 +338,44 @@ pub spec fn Register.follows(self, earlier: Register) -> Bool {
   }
 }
 
-// The register is the earlier one, changed by these reports and by nothing else.
+// The register is the earlier one, changed by these reports and by nothing else. What's read back
+// from a record is equal to what was saved, but isn't `identical` to it.
 pub spec fn Register.has_observed(self, earlier: Register, reports: [Report]) -> Bool {
+  has_verified = every point: Text {
+    @verified.has(point)
+      == (earlier.verified.has(point) and @plant.is_point(point) and not @plant.is_source(point))
+  }
+
+  has_entries = any entries: List<Entry> {
+    entries == earlier.entries and permits.are_reviewed(entries, @entries, @plant, @verified)
+  }
+
   @plant.reflects(reports)
     and @plant.adds_links(earlier.plant, reports)
-    and identical(@plant.found_live, earlier.plant.found_live)
-    and identical(@locks, earlier.locks)
+    and @plant.found_live == earlier.plant.found_live
+    and @locks == earlier.locks
     and @last_number == earlier.last_number
-    and permits.are_reviewed(earlier.entries, @entries, @plant, @verified)
-    and every point: Text {
-      @verified.has(point)
-        == (earlier.verified.has(point) and @plant.is_point(point) and not @plant.is_source(point))
-    }
+    and has_verified
+    and has_entries
 }
 
 pub spec fn Snapshot.is_of(self, register: Register) -> Bool {
-  identical(@plant.links, register.plant.links)
-    and identical(@plant.neighbors, register.plant.neighbors)
-    and identical(@plant.found_live, register.plant.found_live)
-    and identical(@locks, register.locks)
-    and identical(@verified, register.verified)
-    and identical(@entries, register.entries)
+  @plant.links == register.plant.links
+    and @plant.neighbors == register.plant.neighbors
+    and @plant.found_live == register.plant.found_live
+    and @locks == register.locks
+    and @verified == register.verified
+    and @entries == register.entries
     and @last_number == register.last_number
+}
+
+pub proof fn equal_snapshots_are_of_the_same(a: Snapshot, b: Snapshot, register: Register) {
+  require a == b and b.is_of(register)
+  claim a.is_of(register)
+
+  prove a.plant.neighbors == register.plant.neighbors
+  prove a.plant.found_live == register.plant.found_live
+  prove a.locks == register.locks
+  prove a.verified == register.verified
+  prove a.entries == register.entries
 }

@@ -205,3 +205,20 @@ test "a restored register names the same open path, even after a link was confir
   expect register.issue("pump") fails :not_isolated(["west", "pump"])
   expect again.issue("pump") fails :not_isolated(["west", "pump"])
 }
+
+test "a snapshot isn't sound if it lacks a lock, or could give a number twice" {
+  var register = isolated_at(["main", "feeder", "inlet"])
+  for _ in 0..2 { _ = register.issue("pump") }
+  register.record_live("feeder")
+  var saved = register.snapshot()
+  expect saved.is_sound()
+
+  match each(0..4) {
+    0 => _ = saved.locks.swap_remove("feeder")
+    1 => _ = saved.locks.swap_remove("main")
+    2 => saved.entries.reverse()
+    else => saved.last_number = 1
+  }
+
+  expect not saved.is_sound()
+}

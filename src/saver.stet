@@ -26,6 +26,10 @@ pub fn take_over(found: [u8]?, take first: Record) -> Takeover fails Refusal {
     saver.stamp == first.stamp and saver.contents == first.contents and saver.was_just_saved()
   }
 
+  claim if succeeds and result is :done(_) {
+    last Store.save(_, replaced) returned :saved and replaced == found
+  }
+
   record = records.write(first)
   match Store.save(record, found) {
     :saved => :done(Saver { stamp: first.stamp, expected: record, contents: first.contents })
