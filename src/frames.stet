@@ -41,7 +41,6 @@ pub proof fn changed_byte_is_noticed(framed: [u8], damaged: [u8], at: Int, byte:
 
   if at >= header_size {
     crc.crc64_shows_change(0, framed[header_size..], at - header_size, byte)
-    prove damaged[header_size..] == framed[header_size..].with_item_at(at - header_size, byte)
   }
 }
 

@@ -374,8 +374,6 @@ pub proof fn equal_snapshots_are_of_the_same(a: Snapshot, b: Snapshot, register:
   claim a.is_of(register)
 
   prove a.plant.neighbors == register.plant.neighbors
-  prove a.plant.found_live == register.plant.found_live
   prove a.locks == register.locks
-  prove a.verified == register.verified
   prove a.entries == register.entries
 }

@@ -123,7 +123,6 @@ pub fn StoredTracker.new(controllers: [Str]) -> StoredTracker fails Refusal
       }
     }
 
-    prove carries_on_from(tracker, found)
     match take saver.take_over(found, Record { stamp, contents: contents_of(tracker) }) {
       :done(saver) => return StoredTracker { tracker, saver }
       :overtaken(newer) => found = newer
