@@ -2,6 +2,7 @@
 
 ## Open questions about the spec
 - **May a running tracker save over a record that has been damaged or removed?** It's taken not to, since it can't tell whether it was taken over first. Its saves fail as not saved until the record is put back, although it still has the whole register in memory.
+- **Is a suspension that couldn't be saved allowed to be gone after a restart?** Nothing could keep it, so rules 3, 4, 7 and 8 are taken to hold across a restart only of what was saved. The same goes for what's read by a start that's refused, and for what an older tracker learns once it's taken over.
 
 ## Rules that must always hold
 1. Nobody gets a permit unless every path from every energy source to the equipment crosses a point that's locked and tested dead.
@@ -45,7 +46,7 @@
 - If a save fails, the call fails as not saved, whatever other reason it had. A lock, release, dead test, confirmation, new permit or closing then has no effect. A live test and a reading take effect even so, with their suspensions.
 - After a failed save, each call that can change the record saves again, until one succeeds. That includes a call that's refused.
 - A restart suspends nothing by itself. Its reading acts as a refresh's would, permits from before still work, and numbering goes on.
-- At a restart, a silent controller's last report stands. One that the record doesn't know has to answer, and a start that's refused for that names only those. One that's left out is forgotten as if it gave an empty report.
+- At a restart, a silent controller's last report stands. One that the record doesn't know has to answer, and a start that's refused for that names only those. New ones are read first, so that such a start doesn't use up a known one's report of a moment's energy. One that's left out is forgotten as if it gave an empty report.
 - A start is refused if the store can't load, if the record is damaged, or if the store can't save. The first two read no controller. One that's refused before saving leaves the store untouched.
 - Starting takes the store over. An older tracker never saves again, and its calls fail as taken over where they'd fail as not saved. It only finds out from a store that answers, so until then it may still give not saved.
 - If an older tracker saves while a new one is starting, the new one carries on from that save, and applies its own reading on top.

@@ -101,15 +101,7 @@ pub fn StoredTracker.new(controllers: [Str]) -> StoredTracker fails Refusal
 
   :loaded(loaded) = Store.load() else fail :not_loaded
   var found = loaded, (stamp, contents) = starting_point(found)
-  var answers = List<Controllers.read>()
-  for at, controller in controllers {
-    invariant answers.size == at and Controllers.read.calls.size == at
-    invariant every i, call in Controllers.read.calls {
-      call.args.controller == controllers[i] and call.result == answers[i]
-    }
-
-    answers.push(Controllers.read(controller))
-  }
+  answers = read_for_start(controllers, contents.controllers)
 
   // An older tracker may save during the reading. The same answers are then applied to its record,
   // since a controller reports a moment's energy only once.
@@ -117,12 +109,6 @@ pub fn StoredTracker.new(controllers: [Str]) -> StoredTracker fails Refusal
     invariant starts_from(found, stamp, contents) and contents.register.keeps_rules()
 
     tracker = resume(stamp.tracker_id, contents, controllers, answers)
-    prove every earlier: Tracker {
-      if contents.is_of(earlier) and earlier.controllers == tracker.controllers {
-        tracker.has_read(earlier.reports)
-      }
-    }
-
     match take saver.take_over(found, Record { stamp, contents: contents_of(tracker) }) {
       :done(saver) => return StoredTracker { tracker, saver }
       :overtaken(newer) => found = newer
@@ -130,6 +116,38 @@ pub fn StoredTracker.new(controllers: [Str]) -> StoredTracker fails Refusal
 
     (stamp, contents) = starting_point(found)
   }
+}
+
+// A start that's refused keeps nothing that it read, and would use up a report of a moment's
+// energy. So it reads the controllers that it knows only once all the new ones have answered.
+fn read_for_start(controllers: [Str], known: [Text]) -> List<Controllers.read> fails Refusal {
+  claim if succeeds {
+    result.size == controllers.size and every i, name in controllers { has_given(name, result[i]) }
+  }
+
+  var answers = List.filled(controllers.size, Controllers.read.offline), silent = List<Text>()
+  for at, controller in controllers {
+    invariant answers.size == controllers.size
+    invariant every i in 0..at {
+      known.has(controllers[i]) or has_given(controllers[i], answers[i])
+    }
+
+    if known.has(controller) { continue }
+    answers[at] = Controllers.read(controller)
+    if answers[at] is not :report(_) { silent.push(controller) }
+  }
+
+  if not silent.is_empty() { fail :no_answer(silent) }
+  for at, controller in controllers {
+    invariant answers.size == controllers.size
+    invariant every i, name in controllers {
+      (i >= at and known.has(name)) or has_given(name, answers[i])
+    }
+
+    if known.has(controller) { answers[at] = Controllers.read(controller) }
+  }
+
+  answers
 }
 
 // The stamp for a new tracker's first save, and the contents that it carries on from.
@@ -157,6 +175,8 @@ fn starting_point(found: [u8]?) -> (Stamp, Contents) fails Refusal {
   (Stamp { ..record.stamp, start, save: 0 }, contents)
 }
 
+// A controller that was known when it was read may not be in a newer record, so that's checked
+// again.
 fn resume(id: Uuid, saved: Contents, controllers: [Str], answers: [Controllers.read]) -> Tracker
     fails Refusal {
   proved require answers.size == controllers.size
@@ -388,9 +408,21 @@ spec fn carries_on_from(tracker: Tracker, found: [u8]?) -> Bool {
     if found is some(record) and is_record_of(record, earlier) {
       tracker.id == earlier.id
         and tracker.register.has_observed(earlier.register, tracker.reports)
-        and (earlier.controllers != tracker.controllers or tracker.has_read(earlier.reports))
+        and (earlier.controllers != tracker.controllers or has_updated_reports(tracker, earlier))
     }
   }
+}
+
+spec fn has_updated_reports(tracker: Tracker, earlier: Tracker) -> Bool {
+  earlier.reports.size == tracker.controllers.size and every i, name in tracker.controllers {
+    any answer: Controllers.read {
+      has_given(name, answer) and has_taken_in(tracker.reports[i], earlier.reports[i], answer)
+    }
+  }
+}
+
+spec fn has_given(controller: Str, answer: Controllers.read) -> Bool {
+  any Controllers.read(asked) returned given { asked == controller and given == answer }
 }
 
 spec fn starts_from(found: [u8]?, stamp: Stamp, contents: Contents) -> Bool {

@@ -219,6 +219,15 @@ test "a new controller can take an old one's place without suspending anything" 
   expect StoredTracker(["hydraulics", "power"]) succeeds
 }
 
+test "a start that a new controller stops doesn't use up a report of a moment's energy" {
+  var stored = isolated_at(["feeder", "inlet"])
+  permit = stored.issue("pump")
+  Controllers.apply(:energize("feeder"))
+  Controllers.apply(:de_energize("feeder"))
+  expect StoredTracker(["power", "water", "steam"]) fails :no_answer(["steam"])
+  expect start().tracker.entry(permit)?.suspension == :lost_verification("feeder")
+}
+
 test "a controller that was left out has to answer when it comes back" {
   _ = start()
   _ = StoredTracker(["power"])
@@ -324,6 +333,19 @@ test "a start keeps both its own reading and what an older tracker saved in the 
   expect newer.tracker.entry(permit)?.suspension == :bypassed(["bleed", "pump"])
   expect not newer.tracker.is_verified("feeder")
   expect older.apply_lock("main", "ana") fails :taken_over
+}
+
+test "a silent controller stops a start if another start has just left it out" {
+  sim.set_max_delay(0ms)
+  _ = start()
+  Controllers.apply(:go_offline("water"))
+  _ = tasks.all(
+    () => with Controllers = SlowNetwork {} { expect start() fails :no_answer(["water"]) },
+    () => {
+      _ = tasks.sleep(500ms)
+      _ = StoredTracker(["power"])
+    },
+  )
 }
 
 // Starts a tracker and applies three locks. Returns the tags of those that were accepted.
