@@ -43,8 +43,74 @@ A call that's refused fails with a `Refusal`, which prints as a sentence.
 - **It knows only what it reads.** If a point is energized for a moment between two reads, have your provider report it as energized in the second. If that read ends with no report, keep it for the next.
 - **A link counts until staff confirm that it's gone,** since a controller that restarts may leave out a supply that's still there. If nobody now describes the part at its end, that part counts as a source. But nobody can know of a link that was never reported, or was always misspelled, so equipment can get a permit with such a supply unlocked.
 - **Allow 5 seconds for each controller.** They're read in turn, so if your own deadline is shorter, one that hangs keeps those after it from being read. They're all named as silent.
-- **It's in memory, and belongs to one task.** Nothing survives a restart, so a new tracker knows none of an earlier one's missing links.
+- **It belongs to one task.** A `Tracker` is only in memory, so a new one knows none of an earlier one's locks, live tests or missing links. To keep them, use a `StoredTracker`.
 - **A refresh goes through every report,** and searches inside the locks of the active permits. Those behind the same locks share one search, unless energy has got in and each needs a path of its own. That takes about 0.1 s for 200,000 parts. While any permit is suspended, releasing a lock on a verified point makes one search too, which can take nearly as long.
+
+## Keeping the register through a restart
+A `StoredTracker` is a tracker with a *store*, which your program provides as the `Store` port. It has the same calls for making changes, and each saves before it returns. For the calls that only show what's recorded, ask its `tracker`. They read no controller and no store.
+
+```stet
+with Controllers = plant, Store = DiskStore { path: "register" } {
+  var stored = StoredTracker(["power", "water"])  // Carries on from the record, if there is one.
+  stored.apply_lock("feeder", "ana")
+  for lock in stored.tracker.locks() { Console.print("{lock.point}: {lock.tag}") }
+}
+```
+
+A start refreshes and saves, and takes the store over from any older tracker. Permits from before still work, and `open_permits` gives them to a new process. Controllers may be added, reordered or left out, and only those that the record doesn't know have to answer.
+
+| Refusal | What it means |
+|-|-|
+| `not_saved` | The save failed. A live test and a reading take effect even so, with their suspensions, and nothing else does. Later calls save again, so `refresh` until one doesn't fail this way. From a start, it means that there's no new tracker. |
+| `taken_over` | The same, but a newer tracker has the store, so this one can never save again. |
+| `not_loaded` | The start is refused, since the store couldn't load. |
+| `damaged_record` | The start is refused, since the record is damaged. It's left as it was. |
+
+This store keeps its record on disk. It's demo/disk_store.stet, for you to copy.
+
+```stet
+import io
+import plant/lockout { Store }
+
+pub data DiskStore { path: Path }
+
+type Changed { held: List<u8>? }
+
+pub DiskStore is Store {
+  fn load(self) -> Store.load {
+    record = io.read(@path) catch e {
+      return if e.reason is :missing { :loaded(none) } else { :failed }
+    }
+
+    :loaded(record)
+  }
+
+  // Updates take turns, even across processes, and each replaces the whole file and syncs it.
+  fn save(self, record: [u8], expected: [u8]?) -> Store.save {
+    io.update(@path, held => {
+      if held != expected { fail Changed { held } }
+      copy record
+    }) catch e {
+      return if e is Changed(changed) { :changed(changed.held) } else { :failed }
+    }
+
+    :saved
+  }
+}
+```
+
+**A store must guarantee that:**
+- `load` gives the last record that landed, byte for byte. It gives none only if no record ever did, so an empty file or a failed read isn't none.
+- `save` compares and replaces in one step, even across processes. If what it holds isn't exactly `expected`, it writes nothing and answers `changed`, with what it holds.
+- A save lands whole or not at all, and `saved` means that it will survive a power cut. One that reports failure may still land, even later, so long as it compares then.
+
+**Limits**
+- **The store is trusted.** A record that's deliberately forged, copied or rolled back isn't detected, and nor is one that's removed.
+- **A restart just after a failed save may or may not show that change.** So a permit whose suspension wasn't saved can be active again, and a live test may have to be recorded again. A start that failed to save may still have taken the store over.
+- **An older tracker may show stale answers,** and only finds out when it next has something to save. What it reads or is told never reaches the newer one, so stop it, or it can use up a report of a moment's energy. So can a start that fails to save.
+- **A running tracker doesn't save over a record that's damaged or gone.** Its saves fail until that's put back.
+- **The store has no time limit,** so one that hangs holds up the call, unless you set a deadline.
+- **Each save writes the whole record.** For 200,000 parts that's 19 MB. A call then takes up to 0.25 s with a fast disk, and a restart 0.4 s.
 
 ## Testing your tool
 In a .tests file, `with lockout` provides scripted controllers for a small pump station, which lockout.fakes draws. For a plant of your own, write `with Controllers = lockout.ScriptedControllers([("name", report)])`.
@@ -61,7 +127,10 @@ test "a re-energized feeder stops the work" with lockout {
 
 The other changes are `:de_energize`, `:add_link`, `:set_report`, `:go_offline` and `:come_online`. `Controllers.apply_after(10m, change)` makes one later, while your tool is running. Like a real provider, they show a part that became energized in the next report, even if it has been de-energized since.
 
+`with lockout` also provides a scripted store with no record, as `with Store = lockout.ScriptedStore()` does. `Store.apply(change)` takes `:fail_loads`, `:fail_saves` and `:save_but_report_failure`, which last until `:recover`. To damage the record, it takes `:change_byte(at)`, `:cut_to(size)` and `:set_record(bytes)`. `Store.record` is what it holds, and `Store.write_count` counts the saves that landed.
+
 ## What's proved
+Of a `Tracker`:
 - A permit is issued exactly when every controller has just answered, the equipment is in their reports, and every path to it from a source crosses a verified point.
 - The graph has exactly the parts in the latest reports, and its sources are exactly those that NOTES.md lists. A report that's cut short only adds to that controller's last one.
 - A link that any report has shown counts until staff confirm that it's gone, and no other link does. `missing_links` has just those that count and are in no latest report, once each, and it reads no controller.
@@ -76,20 +145,32 @@ The other changes are `:de_energize`, `:add_link`, `:set_report`, `:go_offline` 
 - A point that's reported as energized, or tested live, loses its verification, and every permit that relies on it is suspended.
 - While a permit is active, its own points are verified, and cut every path in the plant as it was last read, along missing links too. It's suspended only when that's no longer so, or its equipment is no longer reported. The reason that it gives was true then, and never changes.
 - A permit means nothing to a tracker with another id, and each id is made from 16 random bytes.
-- `entry`, `is_active`, `open_permits` and `lock_tags` show what's recorded.
+- `entry`, `is_active`, `open_permits` and `lock_tags` show what's recorded. So do `locks` and `live_parts`, in sorted order.
 
-The compiler rejects a user's code that makes or opens a `Permit`, or copies a `Tracker`. It also checks that this package gives out permits only by `issue` and `open_permits`. test/misuse.sh tries each misuse from a separate project, and fails if a new public function returns a permit or a tracker.
+Of a `StoredTracker`, whether or not it started from a record:
+- Unless a call fails as not saved or taken over, the last record that the store said it had saved holds the tracker as that call left it. So no release or permit succeeds unsaved.
+- A call that isn't saved has no effect but that of its reading, unless it's a live test. A reading and a live test suspend permits whatever the store does.
+- A lock, release, dead test, confirmation, permit or closing succeeds exactly when it's saved and meets a `Tracker`'s conditions above. An active permit's points are verified and cut every path, an open permit's points stay locked, and while the tracker runs, no link or live test is forgotten and no suspended permit becomes active again.
+- A start that succeeds carries on from the very record that it replaces. It has that record's id, locks, live tests, links, verifications, permits and last number, changed only by the latest reports, as a refresh would change them. If the controllers are the same, each one's report is brought up to date as a refresh would do it.
+- A running tracker only ever asks to replace the record that it last knew of, or another with its own stamp. Once it knows that it's taken over, it never tries to save again.
+- A record that has one byte changed, or is cut short, fails its checksum or its size.
+
+The compiler rejects a user's code that makes or opens a `Permit`, copies a tracker, or changes a `StoredTracker`'s own `tracker`. It also checks that this package gives out permits only by `issue` and `open_permits`. test/misuse.sh tries each misuse from a separate project, and fails if a new public function returns a permit or a tracker.
 
 **Where the proofs stop**
-- They take the controllers' reports and the staff's records as true, and know nothing of what happens between two readings.
-- They're about calls that return. A provider that panics ends the task, and the tracker's records go with it. One that never finishes holds up the call.
+- They take the controllers' reports and the staff's records as true, take a store at its word, and know nothing of what happens between two readings.
+- They're about calls that return. A provider that panics ends the task, and whatever the tracker hasn't saved goes with it. One that never finishes holds up the call.
 - Two trackers are only very unlikely to draw the same id. If your program provides a `Random` that repeats itself, they can, and then each takes the other's permits for its own.
-- One check is left for run time, which is that a permit's number doesn't overflow 64 bits.
+- Two checks are left for run time, which are that a permit's number and the count of saves don't overflow.
 
 **Only tested**
 - which reason a refusal gives and what it names, which of several true reasons a suspension gives, and how each is worded
 - that a controller has 5 seconds to answer, and that a refresh and a release stay quick with many permits
 - the order of the missing links
-- the scripted controllers
+- that a restart keeps the order of links and points, and so names the same paths and reasons
+- when a start is refused, how it starts with no record, and which report it keeps for each controller when they've changed
+- that a start takes the store over, even while other trackers are saving, and that a late save never replaces a newer one
+- that nothing is written when nothing is unsaved
+- the scripted controllers, the scripted store and the store on disk
 
-The tests also compare the check with an enumeration of paths, on every graph of four parts and on generated ones of seven. They compare a whole tracker with a plain model on plants of up to nine parts, where controllers go silent or disagree, and parts and links come, go and change. NOTES.md has an open question, and the finer rules.
+The tests also compare the check with an enumeration of paths, on every graph of four parts and on generated ones of seven. They compare a whole tracker with a plain model on plants of up to nine parts, where controllers go silent or disagree, and parts and links come, go and change. A stored tracker runs beside it too, through restarts and failed saves, and simulations add lost and late calls, crashes and power cuts. NOTES.md has the open questions, and the finer rules.

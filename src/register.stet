@@ -369,6 +369,7 @@ pub spec fn Snapshot.is_of(self, register: Register) -> Bool {
     and @last_number == register.last_number
 }
 
+// The prover has to be shown, field by field, that `==` on Maps and Sets is transitive.
 pub proof fn equal_snapshots_are_of_the_same(a: Snapshot, b: Snapshot, register: Register) {
   require a == b and b.is_of(register)
   claim a.is_of(register)
