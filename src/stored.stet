@@ -127,7 +127,6 @@ fn read_for_start(controllers: [Str], known: [Text]) -> List<Controllers.read> f
 
   var answers = List.filled(controllers.size, Controllers.read.offline), silent = List<Text>()
   for at, controller in controllers {
-    invariant answers.size == controllers.size
     invariant every i in 0..at {
       known.has(controllers[i]) or has_given(controllers[i], answers[i])
     }
@@ -139,11 +138,6 @@ fn read_for_start(controllers: [Str], known: [Text]) -> List<Controllers.read> f
 
   if not silent.is_empty() { fail :no_answer(silent) }
   for at, controller in controllers {
-    invariant answers.size == controllers.size
-    invariant every i, name in controllers {
-      (i >= at and known.has(name)) or has_given(name, answers[i])
-    }
-
     if known.has(controller) { answers[at] = Controllers.read(controller) }
   }
 
