@@ -5,11 +5,16 @@
 set -eu
 package=$PWD
 project=$(mktemp -d)
-trap 'rm -rf "$project"' EXIT
+unproved=$(mktemp -d)
+trap 'rm -rf "$project" "$unproved"' EXIT
+
+# This line would have `stet add` prove the package again, which slow/add.sh waits for.
+sed '/^must only panic explicitly$/d' lockout.stet > "$unproved/lockout.stet"
+cp -R package.stet lockout.fakes src "$unproved"
 
 cd "$project"
 head -n 1 "$package/package.stet" > package.stet
-stet add "$package" plant/lockout > add.log 2>&1 || { cat add.log; exit 1; }
+stet add "$unproved" plant/lockout > add.log 2>&1 || { cat add.log; exit 1; }
 echo "  may use Clock, Random" >> package.stet
 
 check() {
