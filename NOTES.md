@@ -1,8 +1,7 @@
 # Notes
 
 ## Open questions about the spec
-- **May a running tracker save over a record that has been damaged or removed?** It's taken not to, since it can't tell whether it was taken over first. Its saves fail as not saved until the record is put back, although it still has the whole register in memory.
-- **Is a suspension that couldn't be saved allowed to be gone after a restart?** Nothing could keep it, so rules 3, 4, 7 and 8 are taken to hold across a restart only of what was saved. The same goes for what's read by a start that's refused, and for what an older tracker learns once it's taken over.
+- **May a handover take a spare lock off a point that an open permit holds?** The ticket says that a spare lock is taken off, but rules 2 and 9 say that no lock comes off such a point, and it doesn't name them. So they're kept, and since a handover is whole or nothing, all of it is refused as `lock_in_use`. The point would have stayed locked by the incoming worker, so the owner may want an exception. Until then, staff can hand over to a tag that has no lock there, or close the permit first.
 
 ## Rules that must always hold
 1. Nobody gets a permit unless every path from every energy source to the equipment crosses a point that's locked and tested dead.
@@ -16,7 +15,9 @@
 9. No lock comes off a verified point while it's nearest to the equipment of an open, suspended permit.
 10. Whatever a call has done survives a restart, unless that call failed as not saved or taken over. With unchanged controllers and reports, a restart changes no answer that a refresh wouldn't.
 11. With a store, no release or permit succeeds unsaved, and no failure to save keeps a permit from being suspended.
-12. All of these hold of a tracker that started from a record too.
+12. All of these hold of a tracker that started from a record too. Across a restart, rules 3, 4, 7 and 8 hold only of what was saved.
+13. A handover happens whole or not at all. If it's refused, for whatever reason, no lock changes.
+14. A handover changes no verification, live test or permit, and no third worker's lock. The same points are locked afterward as before.
 
 ## Other rules
 - Links carry energy both ways, so an outlet valve needs a lock too, if there's a source beyond it.
@@ -34,17 +35,21 @@
 - A suspended permit also holds every verified point that can be reached from its equipment without passing another, even by way of a source or a missing link. That goes by what's known at the time of the release, which reads no controller. The points that the permit lists don't change.
 - A suspended permit's equipment doesn't shield its own crew, if it's later reported as a point and verified. The permit holds that point, and the nearest verified points beyond it too.
 - A permit holds every lock on a point that it holds, whoever applied it, and even if no source lies beyond the point. A refused release names every permit that holds the point, oldest first.
+- A handover gives the incoming tag to every lock with the outgoing tag, even on a part that's no longer reported or a point that a permit holds. Where the incoming tag already has a lock, the outgoing one is spare, and is taken off instead.
+- A handover is refused if the tags are the same, otherwise if the outgoing tag has no locks, and otherwise if a permit holds a point with a spare lock. That names the first such point by name, and every permit that holds it, as a release would.
 - A permit is suspended when a new link or source gets round its own points, even if another verified point cuts that path. It's also suspended if its equipment is no longer reported.
 - A suspension is final. The planner asks for a new permit, and closes the old one.
 - Permits are for equipment only, and one piece can have several. Equipment that no source is linked to gets a permit with no locks.
-- Controllers are read one after another, and each has 5 seconds to answer. While any is silent, a tracker can't start unless its record knows that controller, and dead tests and confirmations that a link is gone are refused, as permits are. Locks, live tests and closing permits still work.
+- Controllers are read one after another, and each has 5 seconds to answer. While any is silent, a tracker can't start unless its record knows that controller, and dead tests and confirmations that a link is gone are refused, as permits are. Locks, handovers, live tests and closing permits still work.
 - A reading has no age limit, so with ten slow controllers the first report can be 45 seconds old when a permit is issued.
 - A silent controller suspends nothing, and its last report stands. So if a point is energized and dead again while its controller is silent, or the one reply that said so is lost, the point stays verified and its permits active.
 - A controller whose report is cut short by a deadline or a cancel counts as silent. What it did say is added to its last report until a whole one arrives, so it can still suspend a permit.
 - Names and tags are compared exactly, so "Pump" and "pump" are different parts. Lists of them are sorted by their bytes, so capitals come first.
 - A call that changes the record saves it before it returns, even if the call is then refused. If nothing is unsaved, nothing is written.
-- If a save fails, the call fails as not saved, whatever other reason it had. A lock, release, dead test, confirmation, new permit or closing then has no effect. A live test and a reading take effect even so, with their suspensions.
+- If a save fails, the call fails as not saved, whatever other reason it had. A lock, release, handover, dead test, confirmation, new permit or closing then has no effect. A live test and a reading take effect even so, with their suspensions.
 - After a failed save, each call that can change the record saves again, until one succeeds. That includes a call that's refused.
+- A running tracker doesn't save over a record that has been damaged or removed, since it can't tell whether it was taken over first. Its saves fail as not saved until the record is put back.
+- A suspension that couldn't be saved can be gone after a restart. So can what's read by a start that's refused, and what an older tracker learns once it's taken over.
 - A restart suspends nothing by itself. Its reading acts as a refresh's would, permits from before still work, and numbering goes on.
 - At a restart, a silent controller's last report stands. One that the record doesn't know has to answer, and a start that's refused for that names only those. New ones are read first, so that such a start doesn't use up a known one's report of a moment's energy. One that's left out is forgotten as if it gave an empty report.
 - A start is refused if the store can't load, if the record is damaged, or if the store can't save. The first two read no controller. One that's refused before saving leaves the store untouched.
