@@ -98,7 +98,7 @@ pub unique type Tracker {
   }
 
   // Locks, live tests and reports are each changed only by the calls that are meant to.
-  claim every method except [apply_lock, release_lock] {
+  claim every method except [apply_lock, release_lock, hand_over] {
     identical(@register.locks, old @register.locks)
   }
 
@@ -256,6 +256,29 @@ pub fn Tracker.release_lock(edit self, point: Str, tag: Str) fails Refusal {
   }
 
   @register.release_lock(point, tag)
+}
+
+// Gives the incoming tag to every lock with the outgoing tag, and returns their points, sorted by
+// name. Where the incoming tag already has a lock, the outgoing one is spare and comes off. If an
+// open permit holds a spare one, the whole handover is refused. It reads no controller.
+pub fn Tracker.hand_over(edit self, outgoing: Str, incoming: Str) -> List<Text> fails Refusal
+    uses nothing {
+  spec before = old @register
+
+  claim succeeds == before.can_hand_over(outgoing, incoming)
+  claim if succeeds { @register.has_handed_over(before, outgoing, incoming) }
+  claim if succeeds { before.are_points_of(result, outgoing) }
+
+  // It's whole or nothing, and changes only whose the locks are.
+  claim if fails { identical(@register, before) }
+  claim @register.differs_only_in_tags(before)
+
+  // A point that a permit holds has as many locks as it had.
+  claim every point: Text {
+    if before.is_held(point) { @lock_tags(point).size == (old self).lock_tags(point).size }
+  }
+
+  @register.hand_over(outgoing, incoming)
 }
 
 // Records that a part was tested dead, which clears any live test if a fresh reading agrees. A

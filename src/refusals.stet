@@ -1,4 +1,4 @@
-// Why a request was refused. Each case that holds one name holds that of the part.
+// Why a request was refused. Each case that holds one unlabeled name holds that of the part.
 pub type Refusal =
   | no_answer(controllers: List<Text>)
   | not_a_point(Text)
@@ -16,6 +16,8 @@ pub type Refusal =
   | taken_over
   | not_loaded
   | damaged_record
+  | same_tag(tag: Text)
+  | no_locks(tag: Text)
 
 Refusal is Shown {
   fn text(self) -> Text {
@@ -37,6 +39,8 @@ Refusal is Shown {
       :taken_over => "a newer tracker has taken over the store"
       :not_loaded => "the store couldn't load the record"
       :damaged_record => "the record is damaged"
+      :same_tag(tag) => "{tag} is both the outgoing and the incoming tag"
+      :no_locks(tag) => "no lock is tagged {tag}"
     }
   }
 }

@@ -255,6 +255,33 @@ pub fn Register.release_lock(edit self, point: Str, tag: Str) fails Refusal {
   }
 }
 
+// Returns the points where the outgoing tag had a lock, sorted by name.
+pub fn Register.hand_over(edit self, outgoing: Str, incoming: Str) -> List<Text> fails Refusal {
+  claim succeeds == (old self).can_hand_over(outgoing, incoming)
+  claim if fails { identical(self, old self) }
+  claim @differs_only_in_tags(old self)
+  claim if succeeds { @has_handed_over(old self, outgoing, incoming) }
+  claim if succeeds { (old self).are_points_of(result, outgoing) }
+
+  if outgoing == incoming { fail :same_tag(outgoing) }
+  points = @locks.keys().filter(point => @is_locked_by(point, outgoing)).sorted()
+  if points.is_empty() { fail :no_locks(outgoing) }
+
+  // A spare lock comes off, and a permit holds it like any other.
+  for point in points.filter(point => @is_locked_by(point, incoming)) {
+    holders = permits.holders(@entries, point, @plant, @verified)
+    if not holders.is_empty() { fail :lock_in_use(point, holders) }
+  }
+
+  for point in points {
+    edit tags = @locks[point]
+    _ = tags.swap_remove(outgoing)
+    tags.add(incoming)
+  }
+
+  points
+}
+
 // Returns the new permit's number.
 pub fn Register.issue(edit self, equipment: Str) -> Int fails Refusal {
   claim succeeds == (@plant.equipment.has(equipment) and cuts.is_cut(@plant, @verified, equipment))
@@ -320,6 +347,41 @@ pub spec fn Register.is_locked(self, point: Str) -> Bool {
 
 pub spec fn Register.is_held(self, point: Str) -> Bool {
   any entry in @entries { permits.holds(entry, point, @plant, @verified) }
+}
+
+// The tags differ, the outgoing one has a lock, and no permit holds a spare one.
+pub spec fn Register.can_hand_over(self, outgoing: Str, incoming: Str) -> Bool {
+  outgoing != incoming
+    and (any point: Text { @is_locked_by(point, outgoing) })
+    and every point: Text {
+      not (@is_locked_by(point, outgoing) and @is_locked_by(point, incoming) and @is_held(point))
+    }
+}
+
+// The incoming tag is wherever either was, the outgoing one is nowhere, and the rest are unchanged.
+pub spec fn Register.has_handed_over(
+  self,
+  earlier: Register,
+  outgoing: Str,
+  incoming: Str,
+) -> Bool {
+  every point: Text, tag: Text {
+    @is_locked_by(point, tag)
+      == ((tag != outgoing and earlier.is_locked_by(point, tag))
+        or (tag == incoming and earlier.is_locked_by(point, outgoing)))
+  }
+}
+
+// The same points are locked, and all else but the locks is as it was.
+pub spec fn Register.differs_only_in_tags(self, earlier: Register) -> Bool {
+  identical(self, Register { ..earlier, locks: @locks })
+    and every point: Text { @is_locked(point) == earlier.is_locked(point) }
+}
+
+// They're just the points that have a lock with this tag, once each and sorted by name.
+pub spec fn Register.are_points_of(self, points: [Text], tag: Str) -> Bool {
+  (every point: Text { points.has(point) == @is_locked_by(point, tag) })
+    and every i in 1..points.size { points[i - 1] < points[i] }
 }
 
 fn has_lock(locks: Map<Text, Set<Text>>, point: Str) -> Bool {

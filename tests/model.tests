@@ -536,6 +536,8 @@ table kind_of(refusal: Refusal) -> Int {
   :taken_over                => 13
   :not_loaded                => 14
   :damaged_record            => 15
+  :same_tag(_)               => 16
+  :no_locks(_)               => 17
 }
 
 type Saves = work | get_lost | land_but_fail
