@@ -54,7 +54,7 @@ pub unique type StoredTracker { pub readonly tracker: Tracker, saver: Saver }
     }
   }
 
-  claim every method except [apply_lock, release_lock] {
+  claim every method except [apply_lock, release_lock, hand_over] {
     identical(@tracker.register.locks, old @tracker.register.locks)
   }
 
@@ -62,7 +62,7 @@ pub unique type StoredTracker { pub readonly tracker: Tracker, saver: Saver }
     identical(@tracker.register.plant.found_live, old @tracker.register.plant.found_live)
   }
 
-  claim every method except [apply_lock, release_lock, record_live, close] {
+  claim every method except [apply_lock, release_lock, hand_over, record_live, close] {
     @tracker.has_read(old @tracker.reports)
   }
 
@@ -273,6 +273,28 @@ pub fn StoredTracker.release_lock(edit self, point: Str, tag: Str) fails Refusal
   claim before.verified.has_all(@tracker.register.verified)
 
   if_saved(edit @tracker, edit @saver, (edit tracker) => tracker.release_lock(point, tag))
+}
+
+pub fn StoredTracker.hand_over(edit self, outgoing: Str, incoming: Str) -> List<Text> fails Refusal
+    uses Store {
+  spec before = old @tracker.register
+
+  claim succeeds == (@is_saved() and before.can_hand_over(outgoing, incoming))
+  claim if succeeds {
+    @tracker.register.has_handed_over(before, outgoing, incoming)
+  }
+
+  claim if succeeds { before.are_points_of(result, outgoing) }
+
+  // Saved or not, it's whole or nothing, and changes no permit.
+  claim if fails { identical(@tracker.register.locks, before.locks) }
+  claim identical(@tracker.register.entries, before.entries)
+  claim every point: Text {
+    @tracker.register.is_locked(point) == before.is_locked(point)
+      and @tracker.is_verified(point) == before.verified.has(point)
+  }
+
+  if_saved(edit @tracker, edit @saver, (edit tracker) => tracker.hand_over(outgoing, incoming))
 }
 
 pub fn StoredTracker.record_dead(edit self, part: Str) fails Refusal uses Controllers, Store {
