@@ -7,11 +7,12 @@ import random
 // The parts of the fakes' pump station, and two more that can be added to it.
 type Name = grid | tank | main | feeder | inlet | bleed | pump | branch | fan
 type Controller = power | water
-type Tag = ana | bo
+type Tag = ana | bo | cy
 
 type Step =
   | lock(Name, Tag)
   | release(Name, Tag)
+  | hand_over(Tag, Tag)
   | test_dead(Name)
   | test_live(Name)
   | refresh
@@ -125,6 +126,10 @@ fn Model.holds(self, permit: ModelPermit, point: Name) -> Bool {
     .any(path => { path[1..].first_where(name => @verified.has(name)) == point })
 }
 
+fn Model.holders(self, point: Name) -> List<Int> {
+  @open_numbers().filter(number => @holds(@permits[number - 1], point))
+}
+
 fn Model.suspend_permits(edit self) {
   for at in 0..@permits.size {
     if @permits[at].is_open and @permits[at].reasons.is_empty() {
@@ -185,10 +190,23 @@ fn Model.run(edit self, step: Step) -> List<Refusal> {
     }
     :release(point, tag) => {
       if not @locks.has((point, tag)) { return [:no_such_lock(point.name, tag.name)] }
-      holders = @open_numbers().filter(number => @holds(@permits[number - 1], point))
+      holders = @holders(point)
       if not holders.is_empty() { return [:lock_in_use(point.name, holders)] }
       _ = @locks.swap_remove((point, tag))
       if not @is_locked(point) { _ = @verified.swap_remove(point) }
+    }
+    :hand_over(outgoing, incoming) => {
+      if outgoing == incoming { return [:same_tag(outgoing.name)] }
+      if not @locks.any(lock => lock.1 == outgoing) { return [:no_locks(outgoing.name)] }
+      for point in Name.all.sorted_by(name => name.name) {
+        is_spare = @locks.has((point, outgoing)) and @locks.has((point, incoming))
+        if is_spare and not @holders(point).is_empty() {
+          return [:lock_in_use(point.name, @holders(point))]
+        }
+      }
+
+      @locks =
+        Set.of(@locks.map(((point, tag)) => (point, if tag == outgoing { incoming } else { tag })))
     }
     :test_dead(name) => {
       if not @can_isolate(name) and not @is_equipment(name) { return [:not_a_point(name.name)] }
@@ -284,10 +302,20 @@ fn Model.publish_reports(self) {
   }
 }
 
+// What a handover should return. The tracker's locks are compared with the model's after each step.
+fn points_with(tracker: Tracker, tag: Tag) -> List<Text> {
+  tracker.locks().filter(lock => lock.tag == tag.name).map(lock => lock.point)
+}
+
 fn run(edit tracker: Tracker, edit permits: List<Permit>, model: Model, step: Step) fails Refusal {
   match step {
     :lock(point, tag) => tracker.apply_lock(point.name, tag.name)
     :release(point, tag) => tracker.release_lock(point.name, tag.name)
+    :hand_over(outgoing, incoming) => {
+      expected = points_with(tracker, outgoing)
+      points = tracker.hand_over(outgoing.name, incoming.name)
+      expect points == expected
+    }
     :test_dead(point) => tracker.record_dead(point.name)
     :test_live(point) => tracker.record_live(point.name)
     :refresh => tracker.refresh()
@@ -433,20 +461,41 @@ test "a tracker agrees with the model on any small plant" (
 }
 
 // Few generated steps leave a permit suspended with verified points beyond its own, so this does.
-test "a tracker agrees with the model on which locks a suspended permit holds" (
+fn suspension_steps(
   links: Links,
   is_isolated: [Bool; 9],
-  changes: List<Change>,
+  changes: [Change],
   found_live: Name,
-) {
+) -> List<Step> {
   var steps = opening + links.map(((from, to)) => Step.change(:link(:water, from, to)))
   steps.append(changes.map(change => Step.change(change)))
   for at, name in Name.all {
     if is_isolated[at] { steps.append([:lock(name, :ana), :test_dead(name)]) }
   }
 
-  steps.append([:refresh, :test_live(found_live)])
+  steps + [:refresh, :test_live(found_live)]
+}
+
+test "a tracker agrees with the model on which locks a suspended permit holds" (
+  links: Links,
+  is_isolated: [Bool; 9],
+  changes: List<Change>,
+  found_live: Name,
+) {
+  steps = suspension_steps(links, is_isolated, changes, found_live)
   _ = expect_agreement(station_reports(), steps + Name.all.map(name => Step.release(name, :ana)))
+}
+
+test "a tracker agrees with the model on which spare locks stop a handover" (
+  links: Links,
+  is_isolated: [Bool; 9],
+  changes: List<Change>,
+  found_live: Name,
+  spares: List<Name>,
+) {
+  var steps = suspension_steps(links, is_isolated, changes, found_live)
+  for name in spares { steps.append([:lock(name, :bo), :lock(name, :cy)]) }
+  _ = expect_agreement(station_reports(), steps + [:hand_over(:bo, :cy), :hand_over(:cy, :ana)])
 }
 
 // Does one kind of damage to the plant, and returns the changes that do it and that undo it.
@@ -476,16 +525,17 @@ table confirmation(change: Change) -> List<Step> {
 fn work(edit rng: random.Rng) -> List<Step> {
   points: List<Name> = [:main, :feeder, :inlet, :bleed, :branch]
   point = points[rng.below(points.size)]
-  tag = Tag.all[rng.below(2)]
+  tag = Tag.all[rng.below(Tag.all.size)]
   equipment: Name = if rng.below(2) == 0 { :pump } else { :fan }
-  match rng.below(11) {
+  match rng.below(12) {
     0 => [:test_live(point)]
-    1 => [:release(point, :ana), :release(point, :bo), :test_dead(point)]
+    1 => Tag.all.map(each_tag => Step.release(point, each_tag)) + [:test_dead(point)]
     2 => List.filled_by(30, pick => Step.close(u8(pick)))
     3 => [:close(u8(rng.below(256)))]
     4 => [:refresh_cut_short(point)]
     5 | 6 => [:issue(:pump), :issue(:fan), :issue(point)]
     7 => [:test_live(equipment), :issue(equipment), :test_dead(equipment)]
+    8 => Tag.all.map(incoming => Step.hand_over(tag, incoming))
     else => points.filter(_ => rng.below(4) > 0).flat_map(p => [Step.lock(p, tag), :test_dead(p)])
   }
 }
@@ -516,7 +566,7 @@ test "a long shift meets every kind of refusal and suspension" {
   expect reasons.any(reason => reason is :lost_verification(_))
   expect reasons.any(reason => reason is :bypassed(_))
   expect reasons.has(:equipment_not_reported)
-  expect Set.of(model.refusals.map(refusal => kind_of(refusal))).size == 12
+  expect Set.of(model.refusals.map(refusal => kind_of(refusal))).size == 14
 }
 
 table kind_of(refusal: Refusal) -> Int {
@@ -577,7 +627,7 @@ fn StoredModel.run(edit self, step: Step) -> List<Refusal> {
   failure = @save() else return refusals
 
   match step {
-    :lock(_, _) | :release(_, _) | :close(_) => @running = before
+    :lock(_, _) | :release(_, _) | :hand_over(_, _) | :close(_) => @running = before
     :test_dead(_) | :confirm_gone(_, _) | :issue(_) => {
       @running = before
       _ = @running.read_controllers()
@@ -608,6 +658,11 @@ fn run_stored(edit stored: StoredTracker, edit permits: List<Permit>, model: Mod
   match step {
     :lock(point, tag) => stored.apply_lock(point.name, tag.name)
     :release(point, tag) => stored.release_lock(point.name, tag.name)
+    :hand_over(outgoing, incoming) => {
+      expected = points_with(stored.tracker, outgoing)
+      points = stored.hand_over(outgoing.name, incoming.name)
+      expect points == expected
+    }
     :test_dead(point) => stored.record_dead(point.name)
     :test_live(point) => stored.record_live(point.name)
     :refresh => stored.refresh()
