@@ -86,13 +86,32 @@ internal fn holders(entries: [Entry], point: Str, plant: Plant, verified: Set<Te
     == entries.filter(entry => holds(entry, point, plant, verified)).map(entry => entry.number)
 
   needs_search = verified.has(point) and entries.any(entry => entry.suspension is not none)
-  near = if needs_search { reach.parts_near(plant, verified, point) } else { Set<Text>() }
+  near = if needs_search {
+    reach.parts_near(plant, verified, Set.of([Text(point)]))
+  } else {
+    Set<Text>()
+  }
+
   entries
     .filter(
       entry => entry.points.has(point)
         or (entry.suspension is not none and near.has(entry.equipment))
     )
     .map(entry => entry.number)
+}
+
+// Every point that some permit holds. It searches from all the suspended permits' equipment at
+// once, so that one search serves any number of points.
+internal fn held_points(entries: [Entry], plant: Plant, verified: Set<Text>) -> Set<Text> {
+  claim every point: Text {
+    result.has(point) == any entry in entries { holds(entry, point, plant, verified) }
+  }
+
+  suspended = entries.filter(entry => entry.suspension is not none)
+  near = reach.parts_near(plant, verified, Set.of(suspended.map(entry => entry.equipment)))
+  var held = verified.intersection(near)
+  for entry in entries { held.add_all(entry.points) }
+  held
 }
 
 // The same permits are open, and the only ones that are still active are those that are protected.

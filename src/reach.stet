@@ -4,31 +4,35 @@
 import ./cuts
 import ./plant { Plant, is_neighbor }
 
-// The part itself, and all that can be reached from it, up to and including the nearest isolations.
-pub fn parts_near(plant: Plant, isolations: Set<Text>, start: Str) -> Set<Text> {
+// The starts, and all that can be reached from them, up to and including the nearest isolations.
+pub fn parts_near(plant: Plant, isolations: Set<Text>, starts: Set<Text>) -> Set<Text> {
   claim terminates
-  claim every name: Text { result.has(name) == is_near(plant, isolations, start, name) }
+  claim every name: Text {
+    result.has(name) == is_near_any(plant, isolations, starts, name)
+  }
 
-  var found = Set<Text>(), queue: List<Text> = [start]
-  found.add(start)
-  prove leads(Route { names: [Text(start)] }, plant, isolations, start, start)
+  var found = copy starts, queue = starts.keys()
+  prove every start in starts { is_near(plant, isolations, start, start) } by {
+    prove leads(Route { names: [start] }, plant, isolations, start, start)
+  }
 
   // Only a linked name can be queued, and only once, so the search ends.
   spec linked = plant.neighbors.values().flat_map(names => names.keys())
   while queue.pop() is some(name) {
     decreases queue.size + linked.count(other => not found.has(other))
-    invariant found.has(start) and every other in found { is_near(plant, isolations, start, other) }
-    invariant every other in queue { found.has(other) and can_pass(isolations, start, other) }
+    invariant found.has_all(starts)
+    invariant every other in found { is_near_any(plant, isolations, starts, other) }
+    invariant every other in queue { found.has(other) and is_passed(isolations, starts, other) }
     invariant every other in found {
-      queue.has(other) or is_finished(plant, isolations, start, found, other)
+      queue.has(other) or is_finished(plant, isolations, starts, found, other)
     }
 
     neighbors = plant.neighbors.get(name) else continue
     spec queued = queue
     spec found_before = found
     prove every other in neighbors { linked.has(other) }
-    prove every other in neighbors { is_near(plant, isolations, start, other) } by {
-      next_is_near(plant, isolations, start, name, other)
+    prove every other in neighbors { is_near_any(plant, isolations, starts, other) } by {
+      next_is_near(plant, isolations, starts, name, other)
     }
 
     for neighbor in neighbors {
@@ -41,19 +45,23 @@ pub fn parts_near(plant: Plant, isolations: Set<Text>, start: Str) -> Set<Text> 
           or (neighbors.has(other) and (isolations.has(other) or queue.has(other)))
       }
 
-      invariant every other in queue { found.has(other) and can_pass(isolations, start, other) }
+      invariant every other in queue { found.has(other) and is_passed(isolations, starts, other) }
 
       if found.add(neighbor) and not isolations.has(neighbor) { queue.push(neighbor) }
     }
   }
 
-  prove every route: Route, end: Text {
-    if leads(route, plant, isolations, start, end) { found.has(end) }
+  prove every route: Route, start: Text, end: Text {
+    if starts.has(start) and leads(route, plant, isolations, start, end) { found.has(end) }
   } by {
-    route_is_found(plant, isolations, start, found, route.names, route.names.size - 1)
+    route_is_found(plant, isolations, starts, start, found, route.names, route.names.size - 1)
   }
 
   found
+}
+
+pub spec fn is_near_any(plant: Plant, isolations: Set<Text>, starts: Set<Text>, end: Str) -> Bool {
+  any start in starts { is_near(plant, isolations, start, end) }
 }
 
 // Some route joins the two, with no isolation between its ends. Links go both ways, so it doesn't
@@ -80,27 +88,42 @@ spec fn can_pass(isolations: Set<Text>, start: Str, name: Str) -> Bool {
   name == start or not isolations.has(name)
 }
 
+// The search goes on beyond this part, once it's found.
+spec fn is_passed(isolations: Set<Text>, starts: Set<Text>, name: Str) -> Bool {
+  starts.has(name) or not isolations.has(name)
+}
+
 // The search either stops at this part, or has found all its neighbors.
 spec fn is_finished(
   plant: Plant,
   isolations: Set<Text>,
-  start: Str,
+  starts: Set<Text>,
   found: Set<Text>,
   name: Str,
 ) -> Bool {
-  not can_pass(isolations, start, name) or every other: Text {
+  not is_passed(isolations, starts, name) or every other: Text {
     if plant.is_linked(name, other) { found.has(other) }
   }
 }
 
-proof fn next_is_near(plant: Plant, isolations: Set<Text>, start: Str, name: Str, next: Text) {
-  require is_near(plant, isolations, start, name) and can_pass(isolations, start, name)
+proof fn next_is_near(
+  plant: Plant,
+  isolations: Set<Text>,
+  starts: Set<Text>,
+  name: Str,
+  next: Text,
+) {
+  require is_near_any(plant, isolations, starts, name) and is_passed(isolations, starts, name)
   require plant.is_linked(name, next)
-  claim is_near(plant, isolations, start, next)
+  claim is_near_any(plant, isolations, starts, next)
 
-  prove every route: Route {
-    if leads(route, plant, isolations, start, name) {
-      leads(Route { names: route.names + [next] }, plant, isolations, start, next)
+  if starts.has(name) {
+    prove leads(Route { names: [Text(name), next] }, plant, isolations, name, next)
+  } else {
+    prove every route: Route, start: Text {
+      if leads(route, plant, isolations, start, name) {
+        leads(Route { names: route.names + [next] }, plant, isolations, start, next)
+      }
     }
   }
 }
@@ -108,19 +131,21 @@ proof fn next_is_near(plant: Plant, isolations: Set<Text>, start: Str, name: Str
 proof fn route_is_found(
   plant: Plant,
   isolations: Set<Text>,
+  starts: Set<Text>,
   start: Str,
   found: Set<Text>,
   route: [Text],
   step: Int,
 ) {
-  require found.has(start)
-    and every name in found { is_finished(plant, isolations, start, found, name) }
+  require starts.has(start)
+    and found.has(start)
+    and every name in found { is_finished(plant, isolations, starts, found, name) }
   require is_route(plant, isolations, start, route) and 0 <= step < route.size
   claim found.has(route[step])
   decreases step
 
   if step > 0 {
-    route_is_found(plant, isolations, start, found, route, step - 1)
+    route_is_found(plant, isolations, starts, start, found, route, step - 1)
   }
 }
 

@@ -268,9 +268,12 @@ pub fn Register.hand_over(edit self, outgoing: Str, incoming: Str) -> List<Text>
   if points.is_empty() { fail :no_locks(outgoing) }
 
   // A spare lock comes off, and a permit holds it like any other.
-  for point in points.filter(point => @is_locked_by(point, incoming)) {
-    holders = permits.holders(@entries, point, @plant, @verified)
-    if not holders.is_empty() { fail :lock_in_use(point, holders) }
+  spares = points.filter(point => @is_locked_by(point, incoming))
+  if not spares.is_empty() {
+    held = permits.held_points(@entries, @plant, @verified)
+    if spares.first_where(point => held.has(point)) is some(point) {
+      fail :lock_in_use(point, permits.holders(@entries, point, @plant, @verified))
+    }
   }
 
   for point in points {

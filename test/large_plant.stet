@@ -62,6 +62,16 @@ fn run_in_memory() {
   tracker.release_lock("breaker 0", "ana") catch :lock_in_use(_, numbers) { holders = numbers }
   if holders != [1, 2] { panic("both permits should hold the breaker") }
 
+  // Each of the other breakers gets two locks, so one is spare.
+  for n in 1..pump_count {
+    for tag in ["ana", "ben"] { tracker.apply_lock("breaker {n}", tag) }
+  }
+
+  if tracker.hand_over("ana", "ben").size != pump_count + 1
+      or tracker.lock_tags("breaker 1") != ["ben"] {
+    panic("the handover should cover every breaker and the valve, and take the spares off")
+  }
+
   link_count = site.report.links.size
   site.report = Report { parts: [], links: [] }
   with Controllers = site { tracker.confirm_link_gone("line 1", "pump 1") }
@@ -88,8 +98,9 @@ fn run_with_store() {
   if not is_taken_over { panic("the older tracker shouldn't be able to save") }
 
   link_count = site.report.links.size
+  if newer.hand_over("ana", "ben") != ["line 0"] { panic("the handover should cover the valve") }
   newer.close(permit)
-  newer.release_lock("line 0", "ana")
+  newer.release_lock("line 0", "ben")
   newer.record_live("pump 0")
   site.report = Report { parts: [], links: [] }
   with Controllers = site {

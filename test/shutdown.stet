@@ -1,5 +1,6 @@
 // In a shutdown, a whole unit is locked out and has many permits at once. A refresh is how they get
 // suspended, so it mustn't slow down with each one. Nor must a release, once they're suspended.
+// A handover mustn't slow down with each spare lock.
 
 import lockout { Controllers, Kind, Link, Part, Report, Tracker }
 
@@ -99,6 +100,32 @@ fn stays_quick(layout: Layout) -> Bool {
   is_all_active and is_none_active and max(with_all, release) <= with_one * 8
 }
 
+// No permit holds these spare locks, but only a search through the whole unit shows that.
+fn handover_time(edit tracker: Tracker) -> Duration {
+  var best = 1h
+  for _ in 0..20 {
+    for n in 0..permit_count by 2 { tracker.apply_lock("vent {n}", "ben") }
+    start = Clock.monotonic()
+    _ = tracker.hand_over("ben", "ana")
+    best = min(best, Clock.monotonic() - start)
+  }
+
+  best
+}
+
+// The even vents are in the first unit, and the suspended permit is in the second.
+fn hands_over_quickly() -> Bool {
+  var tracker = Tracker(["site"])
+  for unit in 0..2 { lock_out(edit tracker, "main {unit}") }
+  for n in 0..permit_count by 2 { lock_out(edit tracker, "vent {n}") }
+  _ = tracker.issue("fan 1")
+  refresh = refresh_time(edit tracker)
+  tracker.record_live("fan 1")
+  handover = handover_time(edit tracker)
+  Console.print("{handover} for a handover with many spare locks, and {refresh} for a refresh")
+  handover <= refresh * 8
+}
+
 fn main() {
   slow = Layout.all.filter(layout => {
     with Controllers = Site { report: report_for(layout) } { not stays_quick(layout) }
@@ -108,5 +135,9 @@ fn main() {
     panic(
       "every permit should be active until a live test, and a refresh and a release still quick"
     )
+  }
+
+  with Controllers = Site { report: report_for(:growing_lockout) } {
+    if not hands_over_quickly() { panic("a handover should be quick with many spare locks") }
   }
 }
