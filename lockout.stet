@@ -273,9 +273,13 @@ pub fn Tracker.hand_over(edit self, outgoing: Str, incoming: Str) -> List<Text> 
   claim if fails { identical(@register, before) }
   claim @register.differs_only_in_tags(before)
 
-  // A point that a permit holds has as many locks as it had.
-  claim every point: Text {
-    if before.is_held(point) { @lock_tags(point).size == (old self).lock_tags(point).size }
+  // No lock leaves a point that a permit holds, unless one with a new tag takes its place.
+  claim every point: Text, tag: Text {
+    if before.is_held(point)
+        and before.is_locked_by(point, tag)
+        and not @register.is_locked_by(point, tag) {
+      @register.is_locked_by(point, incoming) and not before.is_locked_by(point, incoming)
+    }
   }
 
   @register.hand_over(outgoing, incoming)

@@ -109,8 +109,29 @@ internal fn held_points(entries: [Entry], plant: Plant, verified: Set<Text>) -> 
 
   suspended = entries.filter(entry => entry.suspension is not none)
   near = reach.parts_near(plant, verified, Set.of(suspended.map(entry => entry.equipment)))
+  prove every a: Text, b: Text {
+    if reach.is_near(plant, verified, a, b) { reach.is_near(plant, verified, b, a) }
+  } by {
+    reach.nearness_goes_both_ways(plant, verified, a, b)
+  }
+
+  prove every point: Text {
+    near.has(point) == any entry in entries {
+      entry.suspension is not none and reach.is_near(plant, verified, point, entry.equipment)
+    }
+  }
+
   var held = verified.intersection(near)
-  for entry in entries { held.add_all(entry.points) }
+  for at, entry in entries {
+    invariant every point: Text {
+      held.has(point)
+        == ((verified.has(point) and near.has(point))
+          or any i in 0..at { entries[i].points.has(point) })
+    }
+
+    held.add_all(entry.points)
+  }
+
   held
 }
 

@@ -149,6 +149,49 @@ proof fn route_is_found(
   }
 }
 
+pub proof fn nearness_goes_both_ways(plant: Plant, isolations: Set<Text>, a: Str, b: Str) {
+  claim if is_near(plant, isolations, a, b) { is_near(plant, isolations, b, a) }
+
+  prove every route: Route {
+    if leads(route, plant, isolations, a, b) { is_near(plant, isolations, b, a) }
+  } by {
+    route_leads_back(plant, isolations, a, route.names, route.names.size - 1)
+  }
+}
+
+proof fn route_leads_back(
+  plant: Plant,
+  isolations: Set<Text>,
+  start: Str,
+  route: [Text],
+  step: Int,
+) {
+  require is_route(plant, isolations, start, route) and 0 <= step < route.size
+  claim is_near(plant, isolations, route[step], start)
+  decreases step
+
+  if route[step] == start {
+    prove leads(Route { names: [route[step]] }, plant, isolations, route[step], start)
+  } else if route[step - 1] == start {
+    prove leads(
+      Route { names: [route[step], route[step - 1]] },
+      plant,
+      isolations,
+      route[step],
+      start,
+    )
+  } else {
+    route_leads_back(plant, isolations, start, route, step - 1)
+    prove is_neighbor(plant.neighbors, route[step], route[step - 1])
+    prove not isolations.has(route[step - 1])
+    prove every back: Route {
+      if leads(back, plant, isolations, route[step - 1], start) {
+        leads(Route { names: [route[step]] + back.names }, plant, isolations, route[step], start)
+      }
+    }
+  }
+}
+
 // The last isolation on any path to the equipment is near it, so the others can be given up.
 pub proof fn nearest_are_enough(plant: Plant, before: Set<Text>, after: Set<Text>, equipment: Str) {
   require every point in before {

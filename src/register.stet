@@ -264,7 +264,7 @@ pub fn Register.hand_over(edit self, outgoing: Str, incoming: Str) -> List<Text>
   claim if succeeds { (old self).are_points_of(result, outgoing) }
 
   if outgoing == incoming { fail :same_tag(outgoing) }
-  points = @locks.keys().filter(point => @is_locked_by(point, outgoing)).sorted()
+  points = @points_of(outgoing)
   if points.is_empty() { fail :no_locks(outgoing) }
 
   // A spare lock comes off, and a permit holds it like any other.
@@ -276,13 +276,48 @@ pub fn Register.hand_over(edit self, outgoing: Str, incoming: Str) -> List<Text>
     }
   }
 
-  for point in points {
-    edit tags = @locks[point]
+  retag(edit @locks, points, outgoing, incoming)
+  points
+}
+
+fn Register.points_of(self, tag: Str) -> List<Text> {
+  claim @are_points_of(result, tag)
+
+  points = @locks.keys().filter(point => @is_locked_by(point, tag))
+  prove points.all_distinct(point => point)
+  proof permutation_distinct(points, points.sorted(), point => point)
+  points.sorted()
+}
+
+fn retag(edit locks: Map<Text, Set<Text>>, points: [Text], outgoing: Str, incoming: Str) {
+  proved require every point in points { locks.has(point) }
+  claim is_retagged(locks, old locks, points, outgoing, incoming)
+
+  for at, point in points {
+    invariant every other in points { locks.has(other) }
+    invariant is_retagged(locks, old locks, points[..at], outgoing, incoming)
+
+    edit tags = locks[point]
     _ = tags.swap_remove(outgoing)
     tags.add(incoming)
   }
+}
 
-  points
+spec fn is_retagged(
+  after: Map<Text, Set<Text>>,
+  before: Map<Text, Set<Text>>,
+  points: [Text],
+  outgoing: Str,
+  incoming: Str,
+) -> Bool {
+  every point: Text, tag: Text {
+    (after.get(point) is some(tags) and tags.has(tag))
+      == if points.has(point) and (tag == incoming or tag == outgoing) {
+        tag == incoming
+      } else {
+        before.get(point) is some(earlier) and earlier.has(tag)
+      }
+  }
 }
 
 // Returns the new permit's number.
@@ -422,6 +457,25 @@ pub spec fn Register.has_observed(self, earlier: Register, reports: [Report]) ->
     and @last_number == earlier.last_number
     and has_verified
     and has_entries
+}
+
+// Reports that a register has already taken in suspend none of its permits.
+pub proof fn same_reports_change_no_permit(earlier: Register, later: Register, reports: [Report]) {
+  require earlier.plant.reflects(reports) and later.has_observed(earlier, reports)
+  claim later.entries == earlier.entries
+
+  prove every name: Text { later.plant.is_source(name) == earlier.plant.is_source(name) }
+  prove every a: Text, b: Text { later.plant.is_linked(a, b) == earlier.plant.is_linked(a, b) }
+  prove later.verified.has_all(earlier.verified)
+  prove every path: List<Text>, equipment: Text {
+    if cuts.is_supply_path(later.plant, path, equipment) {
+      cuts.is_supply_path(earlier.plant, path, equipment)
+    }
+  }
+
+  prove every entry in earlier.entries {
+    if entry.suspension is none { permits.is_protected(entry, later.plant, later.verified) }
+  }
 }
 
 pub spec fn Snapshot.is_of(self, register: Register) -> Bool {

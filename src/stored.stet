@@ -288,7 +288,12 @@ pub fn StoredTracker.hand_over(edit self, outgoing: Str, incoming: Str) -> List<
 
   // Saved or not, it's whole or nothing, and changes no permit.
   claim if fails { identical(@tracker.register.locks, before.locks) }
-  claim identical(@tracker.register.entries, before.entries)
+  claim @tracker.register.entries == before.entries by {
+    if not @is_saved() {
+      register.same_reports_change_no_permit(before, @tracker.register, @tracker.reports)
+    }
+  }
+
   claim every point: Text {
     @tracker.register.is_locked(point) == before.is_locked(point)
       and @tracker.is_verified(point) == before.verified.has(point)
