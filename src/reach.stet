@@ -183,7 +183,6 @@ proof fn route_leads_back(
   } else {
     route_leads_back(plant, isolations, start, route, step - 1)
     prove is_neighbor(plant.neighbors, route[step], route[step - 1])
-    prove not isolations.has(route[step - 1])
     prove every back: Route {
       if leads(back, plant, isolations, route[step - 1], start) {
         leads(Route { names: [route[step]] + back.names }, plant, isolations, route[step], start)

@@ -285,7 +285,6 @@ fn Register.points_of(self, tag: Str) -> List<Text> {
 
   points = @locks.keys().filter(point => @is_locked_by(point, tag))
   prove points.all_distinct(point => point)
-  proof permutation_distinct(points, points.sorted(), point => point)
   points.sorted()
 }
 
