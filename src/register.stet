@@ -277,6 +277,13 @@ pub fn Register.hand_over(edit self, outgoing: Str, incoming: Str) -> List<Text>
   }
 
   retag(edit @locks, points, outgoing, incoming)
+
+  // A point that had the outgoing tag is now locked by the incoming one.
+  prove @has_handed_over(old self, outgoing, incoming)
+  prove every point: Text {
+    if (old self).is_locked(point) { @is_locked(point) }
+  }
+
   points
 }
 
