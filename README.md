@@ -26,6 +26,7 @@ Your program provides the `Controllers` port, whose `read(controller)` returns t
 | `refresh()` | Reads every controller, and suspends the permits that are no longer protected. |
 | `apply_lock(point, tag)` | Records a lock. A point can have several, with different tags. |
 | `release_lock(point, tag)` | Takes one off, unless an open permit holds the point. Each holds its own points, and a suspended one also holds the verified points that are now nearest to its equipment. |
+| `hand_over(outgoing, incoming)` | Gives the incoming tag to every lock with the outgoing tag, and returns their points, sorted by name. It reads no controller. |
 | `record_dead(part)` | Refreshes, and clears any live test, unless the part is reported as energized. A point has to be locked, and is then verified. Equipment needs no lock, and isn't verified. |
 | `record_live(part)` | Records that a test found energy on a point or on equipment, and suspends the permits that this endangers. The part counts as a source until it's tested dead. |
 | `issue(equipment)` | Refreshes, and returns a `Permit`, or fails with a path that's still open. |
@@ -44,7 +45,22 @@ A call that's refused fails with a `Refusal`, which prints as a sentence.
 - **A link counts until staff confirm that it's gone,** since a controller that restarts may leave out a supply that's still there. If nobody now describes the part at its end, that part counts as a source. But nobody can know of a link that was never reported, or was always misspelled, so equipment can get a permit with such a supply unlocked.
 - **Allow 5 seconds for each controller.** They're read in turn, so if your own deadline is shorter, one that hangs keeps those after it from being read. They're all named as silent.
 - **It belongs to one task.** A `Tracker` is only in memory, so a new one knows none of an earlier one's locks, live tests or missing links. To keep them, use a `StoredTracker`.
-- **A refresh goes through every report,** and searches inside the locks of the active permits. Those behind the same locks share one search, unless energy has got in and each needs a path of its own. That takes about 0.1 s for 200,000 parts. While any permit is suspended, releasing a lock on a verified point makes one search too, which can take nearly as long.
+- **A refresh goes through every report,** and searches inside the locks of the active permits. Those behind the same locks share one search, unless energy has got in and each needs a path of its own. That takes about 0.1 s for 200,000 parts. While any permit is suspended, releasing a lock on a verified point makes one search too, which can take nearly as long. A handover with spare locks makes one search for them all, and a second if it's refused.
+
+## Handing over to the next shift
+At a change of shift the locks stay on, and the next worker takes the keys. Nothing has to be tested again, and permits stay as they are.
+
+```stet
+for point in tracker.hand_over("ana", "ben") { Console.print("Walk round to {point}") }
+```
+
+It covers every lock with the outgoing tag, even on a part that's no longer reported. Where the incoming worker already has a lock, the outgoing worker's is *spare*, and is taken off instead. A handover happens whole or not at all, and with a store it's one save. Its refusals are tried in this order:
+
+| Refusal | What it means |
+|-|-|
+| `same_tag` | The two tags are the same. |
+| `no_locks` | The outgoing tag has no locks. |
+| `lock_in_use` | An open permit holds a point with a spare lock, so that can't come off. Hand over to a tag that has no lock there, or close the permit first. |
 
 ## Keeping the register through a restart
 A `StoredTracker` is a tracker with a *store*, which your program provides as the `Store` port. It has the same calls for making changes, and each saves before it returns. For the calls that only show what's recorded, ask its `tracker`. They read no controller and no store.
@@ -138,7 +154,9 @@ Of a `Tracker`:
 - The check for cut paths ends on every graph, and says "cut" exactly when no path is open. A path that it names is a real one, and is open.
 - A permit relies on just the verified points that can be reached from its equipment, when it's issued, without passing another.
 - A permit stays open until it is itself closed. Its equipment and points never change, and one that's suspended or closed never becomes active again.
-- Every point that an open permit relies on has a lock, and a release is refused exactly when that lock isn't there or an open permit holds its point. A permit holds its own points and, once it's suspended, each verified point that can be reached from its equipment without passing another. Only `apply_lock` and `release_lock` change the locks, and only the one that's named.
+- Every point that an open permit relies on has a lock, and a release is refused exactly when that lock isn't there or an open permit holds its point. A permit holds its own points and, once it's suspended, each verified point that can be reached from its equipment without passing another. Apart from a handover, only `apply_lock` and `release_lock` change the locks, and only the one that's named.
+- A handover succeeds exactly when the tags differ, the outgoing one has a lock, and no open permit holds a point that has both. The incoming tag is then on each point that had either, and the outgoing one is on none. It returns just the points that had the outgoing tag, once each and sorted.
+- A handover reads no controller, and one that's refused changes nothing. None changes a verification, a live test, a permit or a third worker's lock, and the same points are locked afterward.
 - No release opens a path to the equipment of an open permit, active or suspended. Each path from a source that crossed a verified point still crosses one.
 - Only a dead test verifies a point, and it does so exactly when every controller has just answered, and the point is locked, still reported as a point, and not reported as energized.
 - A live test is taken on just the parts that are reported as points or as equipment, and stands until a dead test on that part is accepted. On equipment, that's exactly when every controller has just answered and none reports it as energized. Until then, the equipment has no active permit and gets none.
@@ -150,7 +168,8 @@ Of a `Tracker`:
 Of a `StoredTracker`, whether or not it started from a record:
 - Unless a call fails as not saved or taken over, the last record that the store said it had saved holds the tracker as that call left it. So no release or permit succeeds unsaved.
 - A call that isn't saved has no effect but that of its reading, unless it's a live test. A reading and a live test suspend permits whatever the store does.
-- A lock, release, dead test, confirmation, permit or closing succeeds exactly when it's saved and meets a `Tracker`'s conditions above. An active permit's points are verified and cut every path, an open permit's points stay locked, and while the tracker runs, no link or live test is forgotten and no suspended permit becomes active again.
+- A lock, release, handover, dead test, confirmation, permit or closing succeeds exactly when it's saved and meets a `Tracker`'s conditions above. An active permit's points are verified and cut every path, an open permit's points stay locked, and while the tracker runs, no link or live test is forgotten and no suspended permit becomes active again.
+- A handover that succeeds changes the locks as a `Tracker`'s does, and returns the same points. One that fails changes no lock in the running tracker. Neither changes a verification, a live test or a permit.
 - A start that succeeds carries on from the very record that it replaces. It has that record's id, locks, live tests, links, verifications, permits and last number, changed only by the latest reports, as a refresh would change them. If the controllers are the same, each one's report is brought up to date as a refresh would do it.
 - A running tracker only ever asks to replace the record that it last knew of, or another with its own stamp. Once it knows that it's taken over, it never tries to save again.
 - A record that has one byte changed, or is cut short, fails its checksum or its size.
@@ -165,12 +184,13 @@ The compiler rejects a user's code that makes or opens a `Permit`, copies a trac
 
 **Only tested**
 - which reason a refusal gives and what it names, which of several true reasons a suspension gives, and how each is worded
-- that a controller has 5 seconds to answer, and that a refresh and a release stay quick with many permits
+- that a controller has 5 seconds to answer, that a refresh and a release stay quick with many permits, and a handover with many spare locks
 - the order of the missing links
 - that a restart keeps the order of links and points, and so names the same paths and reasons
 - when a start is refused, how it starts with no record, and which report it keeps for each controller when they've changed
 - that a start takes the store over, even while other trackers are saving, and that a late save never replaces a newer one
-- that nothing is written when nothing is unsaved
+- that nothing is written when nothing is unsaved, and that a handover is written once
+- that a record from before handovers still loads
 - the scripted controllers, the scripted store and the store on disk
 
 The tests also compare the check with an enumeration of paths, on every graph of four parts and on generated ones of seven. They compare a whole tracker with a plain model on plants of up to nine parts, where controllers go silent or disagree, and parts and links come, go and change. A stored tracker runs beside it too, through restarts and failed saves, and simulations add lost and late calls, crashes and power cuts. NOTES.md has the open questions, and the finer rules.
