@@ -154,10 +154,11 @@ Of a `Tracker`:
 - The check for cut paths ends on every graph, and says "cut" exactly when no path is open. A path that it names is a real one, and is open.
 - A permit relies on just the verified points that can be reached from its equipment, when it's issued, without passing another.
 - A permit stays open until it is itself closed. Its equipment and points never change, and one that's suspended or closed never becomes active again.
-- Every point that an open permit relies on has a lock, and a release is refused exactly when that lock isn't there or an open permit holds its point. A permit holds its own points and, once it's suspended, each verified point that can be reached from its equipment without passing another. Apart from a handover, only `apply_lock` and `release_lock` change the locks, and only the one that's named.
+- A release is refused exactly when there's no such lock, or an open permit holds its point. A permit holds the points that it relies on and, once it's suspended, each verified point that can be reached from its equipment without passing another.
+- Every point that an open permit relies on has a lock. Apart from a handover, only `apply_lock` and `release_lock` change the locks, and only the one that's named.
 - A handover succeeds exactly when the tags differ, the outgoing one has a lock, and no open permit holds a point that has both. The incoming tag is then on each point that had either, and the outgoing one is on none. It returns just the points that had the outgoing tag, once each and sorted.
 - A handover reads no controller, and one that's refused changes nothing. None changes a verification, a live test, a permit or a third worker's lock, and the same points are locked afterward.
-- No release opens a path to the equipment of an open permit, active or suspended. Each path from a source that crossed a verified point still crosses one.
+- After a release, each path from a source to an open permit's equipment still crosses a verified point, if it did before. That goes for suspended permits too. But a lock on an unverified point can come off unless a permit relies on that point, even if it's all that protects a crew.
 - Only a dead test verifies a point, and it does so exactly when every controller has just answered, and the point is locked, still reported as a point, and not reported as energized.
 - A live test is taken on just the parts that are reported as points or as equipment, and stands until a dead test on that part is accepted. On equipment, that's exactly when every controller has just answered and none reports it as energized. Until then, the equipment has no active permit and gets none.
 - A point that's reported as energized, or tested live, loses its verification, and every permit that relies on it is suspended.
@@ -166,19 +167,22 @@ Of a `Tracker`:
 - `entry`, `is_active`, `open_permits` and `lock_tags` show what's recorded. So do `locks` and `live_parts`, in sorted order.
 
 Of a `StoredTracker`, whether or not it started from a record:
-- Unless a call fails as not saved or taken over, the last record that the store said it had saved holds the tracker as that call left it. So no release or permit succeeds unsaved.
-- A call that isn't saved has no effect but that of its reading, unless it's a live test. A reading and a live test suspend permits whatever the store does.
-- A lock, release, handover, dead test, confirmation, permit or closing succeeds exactly when it's saved and meets a `Tracker`'s conditions above. An active permit's points are verified and cut every path, an open permit's points stay locked, and while the tracker runs, no link or live test is forgotten and no suspended permit becomes active again.
+- Unless a call fails as not saved or taken over, all that it did is in the last record that this tracker saved. So no release or permit succeeds unsaved. A call that changes nothing can succeed even though a newer tracker has replaced that record.
+- If a call isn't saved, only its reading or its live test takes effect in the running tracker. Those suspend permits whatever the store does. A restart may show all of that call or none of it, as Limits says above.
+- A lock, release, handover, dead test, confirmation, permit or closing succeeds exactly when it's saved and meets a `Tracker`'s conditions above.
+- An active permit's points are verified and cut every path, and an open permit's points stay locked. While the tracker runs, no link or live test is forgotten, and no suspended permit becomes active again.
 - A handover that succeeds changes the locks as a `Tracker`'s does, and returns the same points. One that fails changes no lock in the running tracker. Neither changes a verification, a live test or a permit.
-- A start that succeeds carries on from the very record that it replaces. It has that record's id, locks, live tests, links, verifications, permits and last number, changed only by the latest reports, as a refresh would change them. If the controllers are the same, each one's report is brought up to date as a refresh would do it.
-- A running tracker only ever asks to replace the record that it last knew of, or another with its own stamp. Once it knows that it's taken over, it never tries to save again.
-- A record that has one byte changed, or is cut short, fails its checksum or its size.
+- A start that succeeds carries on from the very record that it replaces. It has that record's id, locks, live tests, links, verifications, permits and last number, changed only by the latest reports, as a refresh would change them.
+- A start uses each controller's answer as a refresh would. That's proved only for a start with the same controllers as before, in the same order. For a controller that has moved in the list, it's neither proved nor tested.
+- Once a tracker knows that it's taken over, it never tries to save again. That it finds out, and so never saves over a newer tracker's record, is only tested.
+- The check for damage catches any record that has one byte changed, or is cut short. That the start is then refused is only tested.
 
 The compiler rejects a user's code that makes or opens a `Permit`, copies a tracker, or changes a `StoredTracker`'s own `tracker`. It also checks that this package gives out permits only by `issue` and `open_permits`. test/misuse.sh tries each misuse from a separate project, and fails if a new public function returns a permit or a tracker.
 
 **Where the proofs stop**
 - They take the controllers' reports and the staff's records as true, take a store at its word, and know nothing of what happens between two readings.
 - They're about calls that return. A provider that panics ends the task, and whatever the tracker hasn't saved goes with it. One that never finishes holds up the call.
+- Nothing proves that a start returns. On a large plant, an older tracker that saves with little or no pause can hold it off for as long as that goes on, so stop the older one first. REVIEWS.md has the case.
 - Two trackers are only very unlikely to draw the same id. If your program provides a `Random` that repeats itself, they can, and then each takes the other's permits for its own.
 - Two checks are left for run time, which are that a permit's number and the count of saves don't overflow.
 
@@ -187,8 +191,9 @@ The compiler rejects a user's code that makes or opens a `Permit`, copies a trac
 - that a controller has 5 seconds to answer, that a refresh and a release stay quick with many permits, and a handover with many spare locks
 - the order of the missing links
 - that a restart keeps the order of links and points, and so names the same paths and reasons
-- when a start is refused, how it starts with no record, and which report it keeps for each controller when they've changed
-- that a start takes the store over, even while other trackers are saving, and that a late save never replaces a newer one
+- that a `StoredTracker`'s `refresh` fails while a controller is silent
+- when a start is refused, how it starts with no record, and that a silent controller keeps its last report when the list of controllers has changed
+- that a start takes the store over, even if an older tracker saves in the meantime, and that a late save never replaces a newer one
 - that nothing is written when nothing is unsaved, and that a handover is written once
 - that a record from before handovers still loads
 - the scripted controllers, the scripted store and the store on disk
