@@ -4,6 +4,7 @@ import codec
 import lockout { Controllers, Link, Report, Store, StoredTracker, Tracker }
 import sim
 import tasks
+import ./tracker { leave_out }
 
 with lockout
 
@@ -57,6 +58,24 @@ test "a live test and its suspension survive a restart" {
   expect stored.issue("pump") fails :not_isolated(["pump"])
   stored.record_dead("pump")
   expect stored.issue("pump") succeeds
+}
+
+test "a live test on a part that has dropped out of the reports survives a restart" {
+  var stored = isolated_at(["feeder", "inlet"])
+  water = leave_out("water", "pump")
+  stored.refresh()
+  expect stored.record_live("pump") succeeds
+  for name in ["pmup", "grid"] { expect stored.record_live(name) fails :not_a_point(name) }
+  expect stored.record_dead("pump") fails :not_a_point("pump")
+  Controllers.apply(:set_report("water", water))
+
+  stored = start()
+  expect stored.tracker.live_parts() == ["pump"]
+  expect stored.issue("pump") fails :not_isolated(["pump"])
+  stored.record_dead("pump")
+  permit = stored.issue("pump")
+  expect stored.tracker.entry(permit)?.number == 1
+  expect stored.tracker.entry(permit)?.points == Set.of([Text("feeder"), Text("inlet")])
 }
 
 test "missing links survive a restart, in order" {

@@ -341,6 +341,46 @@ test "equipment that's found live has no active permit, and gets none until it's
   expect tracker.is_active(second) and not tracker.is_active(first)
 }
 
+// The controller stops reporting the part and its links. Returns its report from before.
+pub fn leave_out(controller: Str, name: Str) -> Report {
+  whole = report_of(controller)
+  Controllers.apply(:set_report(controller, Report {
+    parts: whole.parts.filter(part => part.name != name),
+    links: whole.links.filter(link => link.from != name and link.to != name),
+  }))
+
+  whole
+}
+
+test "a live test stands on a linked part that has dropped out of the reports" {
+  var tracker = isolated_at(["feeder", "inlet"])
+  water = leave_out("water", "pump")
+  tracker.refresh()
+  expect tracker.record_live("pump") succeeds
+  for name in ["pmup", "grid"] { expect tracker.record_live(name) fails :not_a_point(name) }
+  expect tracker.record_dead("pump") fails :not_a_point("pump")
+
+  Controllers.apply(:set_report("water", water))
+  expect tracker.live_parts() == ["pump"]
+  expect tracker.issue("pump") fails :not_isolated(["pump"])
+  tracker.record_dead("pump")
+  permit = tracker.issue("pump")
+  expect tracker.entry(permit)?.number == 1
+  expect tracker.entry(permit)?.points == Set.of([Text("feeder"), Text("inlet")])
+}
+
+test "a part that nobody describes takes a live test only while a link to it counts" {
+  var tracker = isolated_at([])
+  _ = leave_out("water", "bleed")
+  tracker.refresh()
+  if each(false, true) {
+    expect tracker.record_live("bleed") succeeds
+  } else {
+    tracker.confirm_link_gone("pump", "bleed")
+    expect tracker.record_live("bleed") fails :not_a_point("bleed")
+  }
+}
+
 // Replaces the controller's own description of the part.
 fn describe(controller: Str, part: Part) {
   var report = report_of(controller)
