@@ -337,6 +337,13 @@ pub fn Tracker.record_live(edit self, part: Str) fails Refusal {
       == ((old @register.plant.found_live).has(name) or (succeeds and name == part))
   }
 
+  // Whatever the reports leave out, energy that's found on a linked part is never ignored.
+  claim every other: Text {
+    if @register.plant.is_linked(part, other) {
+      @register.plant.found_live.has(part) or plant.is_reported_source(@reports, part)
+    }
+  }
+
   // Whatever the call answers, nobody goes on working on the part, or behind it.
   claim every entry in @register.entries {
     if entry.equipment == part or entry.points.has(part) { entry.suspension is not none }

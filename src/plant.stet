@@ -141,6 +141,12 @@ pub spec fn is_reported_link(reports: [Report], a: Str, b: Str) -> Bool {
   has_link(reports.flat_map(report => report.links), a, b)
 }
 
+pub spec fn is_reported_source(reports: [Report], name: Str) -> Bool {
+  any part in reports.flat_map(report => report.parts) {
+    part.name == name and part.kind == :source
+  }
+}
+
 spec fn has_link(links: [Link], a: Str, b: Str) -> Bool {
   any link in links { link.joins(a, b) }
 }

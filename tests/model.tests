@@ -216,7 +216,12 @@ fn Model.run(edit self, step: Step) -> List<Refusal> {
       if @is_point(name) { @verified.add(name) }
     }
     :test_live(name) => {
-      if not @can_isolate(name) and not @is_equipment(name) { return [:not_a_point(name.name)] }
+      is_left_out =
+        not @is_described(name, _ => true) and Name.all.any(other => @is_linked(name, other))
+      if not (@can_isolate(name) or @is_equipment(name) or is_left_out) {
+        return [:not_a_point(name.name)]
+      }
+
       @found_live.add(name)
       _ = @verified.swap_remove(name)
       @suspend_permits()
