@@ -18,6 +18,7 @@
 12. All of these hold of a tracker that started from a record too. Across a restart, rules 3, 4, 7 and 8 hold only of what was saved.
 13. A handover happens whole or not at all. If it's refused, for whatever reason, no lock changes.
 14. A handover changes no verification, live test or permit, and no third worker's lock. The same points are locked afterward as before.
+15. A live test on a linked part is never refused because the reports have left that part out.
 
 ## Other rules
 - Links carry energy both ways, so an outlet valve needs a lock too, if there's a source beyond it.
@@ -29,7 +30,7 @@
 - If controllers disagree on whether a part is energized, it is.
 - A live test needs no lock. It stands until the part is tested dead, even if its locks come off first, or it's reported as something else.
 - A dead test on equipment verifies nothing, so equipment never cuts a path, and it can't be locked. A part that's described both as a point and as equipment is tested as equipment, and is still a source afterward.
-- A test on a name that's reported neither as a point nor as equipment is refused as `not_a_point`.
+- A test on a name that's reported neither as a point nor as equipment is refused as `not_a_point`. But a live test is taken on a name that no latest report describes, if a link that counts ends at it. That one can't be cleared until the part is reported as a point or as equipment.
 - A point loses its verification when its last lock comes off, or when it's no longer reported as a point. It keeps its locks when it loses its verification.
 - A permit relies on the nearest verified point in each direction from its equipment, when it's issued. While it's active it holds only those, so of two verified points in a row, the farther can be released.
 - A suspended permit also holds every verified point that can be reached from its equipment without passing another, even by way of a source or a missing link. That goes by what's known at the time of the release, which reads no controller. The points that the permit lists don't change.

@@ -28,7 +28,7 @@ Your program provides the `Controllers` port, whose `read(controller)` returns t
 | `release_lock(point, tag)` | Takes one off, unless an open permit holds the point. Each holds its own points, and a suspended one also holds the verified points that are now nearest to its equipment. |
 | `hand_over(outgoing, incoming)` | Gives the incoming tag to every lock with the outgoing tag, and returns their points, sorted by name. It reads no controller. |
 | `record_dead(part)` | Refreshes, and clears any live test, unless the part is reported as energized. A point has to be locked, and is then verified. Equipment needs no lock, and isn't verified. |
-| `record_live(part)` | Records that a test found energy on a point or on equipment, and suspends the permits that this endangers. The part counts as a source until it's tested dead. |
+| `record_live(part)` | Records that a test found energy on a point, on equipment, or on a linked part that no latest report describes, and suspends the permits that this endangers. The part counts as a source until it's tested dead. |
 | `issue(equipment)` | Refreshes, and returns a `Permit`, or fails with a path that's still open. |
 | `close(permit)` | Ends a permit, active or suspended. |
 | `is_active(permit)` | Says whether work may go on, as of the latest reading. |
@@ -160,7 +160,7 @@ Of a `Tracker`:
 - A handover reads no controller, and one that's refused changes nothing. None changes a verification, a live test, a permit or a third worker's lock, and the same points are locked afterward.
 - After a release, each path from a source to an open permit's equipment still crosses a verified point, if it did before. That goes for suspended permits too. But a lock on an unverified point can come off unless a permit relies on that point, even if it's all that protects a crew.
 - Only a dead test verifies a point, and it does so exactly when every controller has just answered, and the point is locked, still reported as a point, and not reported as energized.
-- A live test is taken on just the parts that are reported as points or as equipment, and stands until a dead test on that part is accepted. On equipment, that's exactly when every controller has just answered and none reports it as energized. Until then, the equipment has no active permit and gets none.
+- A live test is taken on just the parts that are reported as points or as equipment, and those that no latest report describes but a link that counts ends at. It stands until a dead test on that part is accepted. On equipment, that's exactly when every controller has just answered and none reports it as energized. Until then, the equipment has no active permit and gets none.
 - A point that's reported as energized, or tested live, loses its verification, and every permit that relies on it is suspended.
 - While a permit is active, its own points are verified, and cut every path in the plant as it was last read, along missing links too. It's suspended only when that's no longer so, or its equipment is no longer reported. The reason that it gives was true then, and never changes.
 - A permit means nothing to a tracker with another id, and each id is made from 16 random bytes.

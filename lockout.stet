@@ -327,10 +327,13 @@ pub fn Tracker.record_dead(edit self, part: Str) fails Refusal uses Controllers 
   @register.record_dead(part)
 }
 
-// Records that a test found energy on a point or on equipment. It takes effect at once, with no
-// wait for a reading.
+// Records that a test found energy on a point, on equipment, or on a linked part that no report
+// describes. It takes effect at once, with no wait for a reading.
 pub fn Tracker.record_live(edit self, part: Str) fails Refusal {
-  claim succeeds == (@register.plant.is_point(part) or @register.plant.equipment.has(part))
+  claim succeeds
+    == (@register.plant.is_point(part)
+      or @register.plant.equipment.has(part)
+      or (@register.plant.has_link_at(part) and not plant.is_described(@reports, part)))
   claim if succeeds { not @is_verified(part) and @register.plant.is_source(part) }
   claim every name: Text {
     @register.plant.found_live.has(name)

@@ -141,6 +141,10 @@ pub spec fn is_reported_link(reports: [Report], a: Str, b: Str) -> Bool {
   has_link(reports.flat_map(report => report.links), a, b)
 }
 
+pub spec fn is_described(reports: [Report], name: Str) -> Bool {
+  any part in reports.flat_map(report => report.parts) { part.name == name }
+}
+
 pub spec fn is_reported_source(reports: [Report], name: Str) -> Bool {
   any part in reports.flat_map(report => report.parts) {
     part.name == name and part.kind == :source
@@ -225,7 +229,22 @@ pub fn Plant.is_linked(self, from: Str, to: Str) -> Bool {
 
 pub fn Plant.is_point(self, name: Str) -> Bool { @points.has(name) and not @equipment.has(name) }
 
-pub fn Plant.can_be_tested(self, name: Str) -> Bool { @points.has(name) or @equipment.has(name) }
+pub fn Plant.has_link_at(self, name: Str) -> Bool {
+  claim result == any other: Text { @is_linked(name, other) }
+
+  names = @neighbors.get(name) else return false
+
+  // A set that isn't empty has a first name.
+  prove if not names.is_empty() { @is_linked(name, names.keys()[0]) }
+  not names.is_empty()
+}
+
+pub fn Plant.takes_dead_test(self, name: Str) -> Bool { @points.has(name) or @equipment.has(name) }
+
+// A part that has dropped out of the reports is known by its links, which a misspelled name lacks.
+pub fn Plant.takes_live_test(self, name: Str) -> Bool {
+  @points.has(name) or @equipment.has(name) or (@has_link_at(name) and not @energized.has(name))
+}
 
 // Whether energy may come from this part. That's assumed of a part that no controller describes,
 // or that's described both as a point and as equipment, since nobody knows what it is.

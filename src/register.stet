@@ -190,7 +190,7 @@ pub fn Register.record_dead(edit self, part: Str) fails Refusal {
     }
   }
 
-  if not @plant.can_be_tested(part) { fail :not_a_point(part) }
+  if not @plant.takes_dead_test(part) { fail :not_a_point(part) }
   if @plant.is_point(part) and not has_lock(@locks, part) { fail :not_locked(part) }
   if @plant.energized.has(part) { fail :still_energized(part) }
   _ = @plant.found_live.swap_remove(part)
@@ -199,7 +199,7 @@ pub fn Register.record_dead(edit self, part: Str) fails Refusal {
 
 // The part needn't be locked, and counts as a source until it's tested dead.
 pub fn Register.record_live(edit self, part: Str) fails Refusal {
-  claim succeeds == (@plant.is_point(part) or @plant.equipment.has(part))
+  claim succeeds == (old @plant).takes_live_test(part)
   claim if fails { identical(self, old self) }
   claim identical(@locks, old @locks) and @last_number == old @last_number
   claim if succeeds { @plant.records_test(old @plant, part, true) }
@@ -213,7 +213,7 @@ pub fn Register.record_live(edit self, part: Str) fails Refusal {
     }
   }
 
-  if not @plant.can_be_tested(part) { fail :not_a_point(part) }
+  if not @plant.takes_live_test(part) { fail :not_a_point(part) }
   _ = @verified.swap_remove(part)
   @plant.found_live.add(part)
   permits.suspend_unprotected(edit @entries, @plant, @verified)

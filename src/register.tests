@@ -148,7 +148,7 @@ test "a live test suspends the permits that rely on that point, or that it's ins
   expect register.entry(number)?.suspension == reason
 }
 
-test "a test is taken on a point or on equipment, and on nothing else" {
+test "no test is taken on a source, or on a name that nobody has reported" {
   var register = isolated_at([])
   name = each("grid", "misspelled")
   expect register.record_live(name) fails :not_a_point(name)

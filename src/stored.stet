@@ -237,7 +237,7 @@ pub fn StoredTracker.record_live(edit self, part: Str) fails Refusal uses Store 
 
   claim every name: Text {
     @tracker.register.plant.found_live.has(name)
-      == (before.found_live.has(name) or (name == part and before.can_be_tested(part)))
+      == (before.found_live.has(name) or (name == part and before.takes_live_test(part)))
   }
 
   claim every entry in @tracker.register.entries {
