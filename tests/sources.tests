@@ -1,0 +1,100 @@
+// A part that has been reported as a source counts as one until it's tested dead.
+
+import codec
+import lockout { Controllers, Kind, Link, Part, Report, Store, StoredTracker, Tracker }
+
+fn part(name: Str, kind: Kind) -> Part { Part { name, kind, is_energized: kind == :source } }
+
+fn battery_report(ups: Kind?) -> Report {
+  Report { parts: if ups is some(kind) { [part("ups", kind)] } else { [] }, links: [] }
+}
+
+// "battery" calls the ups a source, and "panel" calls it equipment: ups - switch - fan.
+fn backed_up_fan() -> lockout.ScriptedControllers {
+  panel = Report {
+    parts: [part("ups", :equipment), part("switch", :breaker), part("fan", :equipment)],
+    links: [Link { from: "ups", to: "switch" }, Link { from: "switch", to: "fan" }],
+  }
+
+  lockout.ScriptedControllers([("battery", battery_report(:source)), ("panel", panel)])
+}
+
+with Controllers = backed_up_fan(), Store = lockout.ScriptedStore()
+
+fn describe_ups(kind: Kind?) {
+  Controllers.apply(:set_report("battery", battery_report(kind)))
+}
+
+test "a source that drops out of a report still has to be locked out" {
+  var tracker = Tracker(["battery", "panel"])
+  expect tracker.issue("fan") fails :not_isolated(["ups", "switch", "fan"])
+  describe_ups(none)
+  expect tracker.issue("fan") fails :not_isolated(["ups", "switch", "fan"])
+  expect tracker.live_parts() == []
+
+  tracker.apply_lock("switch", "ana")
+  tracker.record_dead("switch")
+  permit = tracker.issue("fan")
+  expect tracker.entry(permit)?.number == 1
+  expect tracker.entry(permit)?.points == Set.of([Text("switch")])
+}
+
+test "a source outlasts a restart that leaves its controller out" {
+  var stored = StoredTracker(["battery", "panel"])
+  expect stored.issue("fan") fails :not_isolated(["ups", "switch", "fan"])
+  describe_ups(none)
+  expect stored.issue("fan") fails :not_isolated(["ups", "switch", "fan"])
+
+  stored = StoredTracker(["panel"])
+  expect stored.issue("fan") fails :not_isolated(["ups", "switch", "fan"])
+  expect stored.tracker.live_parts() == []
+  stored.apply_lock("switch", "ana")
+  stored.record_dead("switch")
+  permit = stored.issue("fan")
+  expect stored.tracker.entry(permit)?.number == 1
+  expect stored.tracker.entry(permit)?.points == Set.of([Text("switch")])
+}
+
+test "a dead test clears a source that's no longer reported as one, until it is again" {
+  var tracker = Tracker(["battery", "panel"]), stored = StoredTracker(["battery", "panel"])
+  expect tracker.record_dead("ups") fails :still_energized("ups")
+  expect stored.record_dead("ups") fails :still_energized("ups")
+
+  describe_ups(none)
+  tracker.record_dead("ups")
+  stored.record_dead("ups")
+  permit = tracker.issue("fan")
+  saved_permit = stored.issue("fan")
+  expect tracker.entry(permit)?.points == Set<Text>()
+  expect stored.tracker.entry(saved_permit)?.points == Set<Text>()
+
+  describe_ups(:source)
+  tracker.refresh()
+  stored.refresh()
+  expect tracker.entry(permit)?.suspension == :bypassed(["ups", "switch", "fan"])
+  expect stored.tracker.entry(saved_permit)?.suspension == :bypassed(["ups", "switch", "fan"])
+}
+
+// The package wrote this before it kept a list of sources, on a start with both controllers.
+const earlier_record = """
+  AAAAAAAAAOvI4qdx0HRPF4LGDe2Cg/Rht7Kg3gEAYh+qRaakOz4VOR8cXGoKK4k8uVjIg7MtqFz70mJHYmF0dGVy
+  eUVwYW5lbIV/EEMaWF4XtqvtAGCDJHParZ/XogJhCrgVRnN3aXRjaEN1cHNDZmFuRnN3aXRjaGBmQ3Vwc2FGc3dp
+  dGNoRnN3aXRjaGJDdXBzQ2ZhbkNmYW5hRnN3aXRjaGBgogIkcxj8YKED3zBQOwVRQ3Vwc8AXMgGiAmEKuBVGc3dp
+  dGNoQ3Vwc0NmYW5Gc3dpdGNoowPfMFA7BVFDdXBzwIXmAEZzd2l0Y2jAtPIAQ2ZhbsCF5gA=
+  """
+
+test "the sources in an earlier record's last reports count, until they're tested dead" {
+  record = codec.from_base64_wrapped(earlier_record) else panic("it's base64")
+  Store.apply(:set_record(record))
+  describe_ups(none)
+  controllers = each(["panel"].list(), ["battery", "panel"].list())
+  for _ in 0..2 {
+    var stored = StoredTracker(controllers)
+    expect stored.issue("fan") fails :not_isolated(["ups", "switch", "fan"])
+  }
+
+  var stored = StoredTracker(controllers)
+  stored.record_dead("ups")
+  stored = StoredTracker(controllers)
+  expect stored.issue("fan") succeeds
+}
