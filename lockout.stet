@@ -75,6 +75,13 @@ pub unique type Tracker {
     @register.plant.adds_links(old @register.plant, @reports)
   }
 
+  // No report can take back a source that the last ones showed.
+  claim every method except [record_dead] {
+    every name: Text {
+      if plant.is_reported_source(old @reports, name) { @register.plant.is_source(name) }
+    }
+  }
+
   // Equipment that was found live has no active permit.
   claim every entry in @register.entries {
     if @register.plant.found_live.has(entry.equipment) { entry.suspension is not none }

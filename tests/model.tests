@@ -48,6 +48,7 @@ data Model {
   locks: Set<(Name, Tag)> = Set(),
   verified: Set<Name> = Set(),
   found_live: Set<Name> = Set(),
+  once_sources: Set<Name> = Set(),  // Each that was read as a source, until it's tested dead.
   permits: List<ModelPermit> = [],
   refusals: List<Refusal> = [],  // Those so far, which show what a test has reached.
 }
@@ -79,7 +80,12 @@ fn Model.is_energized(self, name: Name) -> Bool {
 fn Model.is_source(self, name: Name) -> Bool {
   is_undescribed = not @is_described(name, _ => true)
   is_disputed = @can_isolate(name) and @is_equipment(name)
-  @is_energized(name) or @found_live.has(name) or is_undescribed or is_disputed
+  is_remembered = @found_live.has(name) or @once_sources.has(name)
+  @is_energized(name) or is_remembered or is_undescribed or is_disputed
+}
+
+fn Model.note_sources(edit self) {
+  @once_sources.extend(Name.all.filter(name => @is_described(name, part => part.kind == :source)))
 }
 
 fn Model.is_linked(self, a: Name, b: Name) -> Bool { @links.any(link => joins(link, a, b)) }
@@ -160,6 +166,7 @@ fn Model.read_controllers(edit self, cut_short: Report? = none) -> List<Text> {
     @links.extend(@known[at].links)
   }
 
+  @note_sources()
   for name in Name.all {
     if @is_energized(name) or not @is_point(name) { _ = @verified.swap_remove(name) }
   }
@@ -213,6 +220,7 @@ fn Model.run(edit self, step: Step) -> List<Refusal> {
       if @is_point(name) and not @is_locked(name) { return [:not_locked(name.name)] }
       if @is_energized(name) { return [:still_energized(name.name)] }
       _ = @found_live.swap_remove(name)
+      _ = @once_sources.swap_remove(name)
       if @is_point(name) { @verified.add(name) }
     }
     :test_live(name) => {
@@ -370,6 +378,7 @@ fn expect_same_state(tracker: Tracker, permits: [Permit], model: Model) {
 fn Model.new(reports: [Report]) -> Model {
   links = Set.of(reports.flat_map(report => report.links))
   var model = Model { actual: copy reports, known: copy reports, links }
+  model.note_sources()
   model.publish_reports()
   for controller in Controller.all { model.change_plant(:come_online(controller)) }
   model

@@ -75,6 +75,50 @@ test "a dead test clears a source that's no longer reported as one, until it is 
   expect stored.tracker.entry(saved_permit)?.suspension == :bypassed(["ups", "switch", "fan"])
 }
 
+type Event = describe(Kind?) | cut_short | restart(has_battery: Bool) | test_dead(is_saved: Bool)
+
+test "whatever is reported or left out, only a dead test makes a tracker forget a source" (
+  events: List<Event>,
+) {
+  describe_ups(none)
+  var stored = StoredTracker(["battery", "panel"]), has_battery = true
+  var kind: Kind? = none, is_known_source = false
+  for event in events {
+    match event {
+      :describe(next) => {
+        kind = next
+        describe_ups(kind)
+
+        // Otherwise the battery would keep a report of energy for when it's next read.
+        if not has_battery { _ = Controllers.read("battery") }
+      }
+      :cut_short => {
+        Controllers.read.answer_next(:cut_short(:report(battery_report(:source))))
+        expect stored.refresh() fails :no_answer(_)
+        is_known_source = true
+      }
+      :restart(with_battery) => {
+        has_battery = with_battery
+        stored = StoredTracker(if has_battery { ["battery", "panel"] } else { ["panel"] })
+      }
+      :test_dead(is_saved) => {
+        if not is_saved { Store.apply(:fail_saves) }
+        stored.record_dead("ups") catch :still_energized(_) | :not_saved {}
+        Store.apply(:recover)
+        if is_saved { is_known_source = false }
+      }
+    }
+
+    if has_battery and kind == :source { is_known_source = true }
+    is_disputed = has_battery and kind is some(:breaker | :valve | :vent)
+    if is_known_source or is_disputed {
+      expect stored.issue("fan") fails :not_isolated(["ups", "switch", "fan"])
+    } else {
+      expect stored.issue("fan") succeeds
+    }
+  }
+}
+
 // The package wrote this before it kept a list of sources, on a start with both controllers.
 const earlier_record = """
   AAAAAAAAAOvI4qdx0HRPF4LGDe2Cg/Rht7Kg3gEAYh+qRaakOz4VOR8cXGoKK4k8uVjIg7MtqFz70mJHYmF0dGVy
