@@ -15,16 +15,18 @@
 9. No lock comes off a verified point while it's nearest to the equipment of an open, suspended permit.
 10. Whatever a call has done survives a restart, unless that call failed as not saved or taken over. With unchanged controllers and reports, a restart changes no answer that a refresh wouldn't.
 11. With a store, no release or permit succeeds unsaved, and no failure to save keeps a permit from being suspended.
-12. All of these hold of a tracker that started from a record too. Across a restart, rules 3, 4, 7 and 8 hold only of what was saved.
+12. All of these hold of a tracker that started from a record too. Across a restart, rules 3, 4, 7, 8 and 16 hold only of what was saved.
 13. A handover happens whole or not at all. If it's refused, for whatever reason, no lock changes.
 14. A handover changes no verification, live test or permit, and no third worker's lock. The same points are locked afterward as before.
 15. A live test on a linked part is never refused because the reports have left that part out.
+16. A part that any report has shown as a source counts as one until a later dead test on it is accepted.
 
 ## Other rules
 - Links carry energy both ways, so an outlet valve needs a lock too, if there's a source beyond it.
 - A vent cuts a path, like a breaker or a valve. So a controller should report a bleed, which doesn't block its line, as a branch off the line and not as a step along it.
-- Besides the parts reported as sources, these count as sources: any part that a controller reports as energized, a part whose latest test was live, a name that's linked but that no controller describes, and one that's described both as a point and as equipment.
-- A link counts even if the only report that showed it was cut short. Parts are known only from the latest reports.
+- Besides the parts that rule 16 covers, these count as sources: any part that a latest report shows as energized, a part whose latest test was live, a name that's linked but that no controller describes, and one that's described both as a point and as equipment.
+- A link or a source counts even if the only report that showed it was cut short. Otherwise parts are known only from the latest reports, so one that was only reported as energized isn't remembered.
+- A source that's no longer reported as one isn't listed as live. Its dead test is like any other, so it has to be reported as equipment, or as a point and locked.
 - Missing links are listed in the order, and the way round, that they were first reported. A silent controller's last report is still its latest, so its links aren't missing.
 - Confirming that a link is gone changes no permit's points and revives no permit. Its reading comes first, so the link can still suspend a permit then.
 - If controllers disagree on whether a part is energized, it is.
@@ -52,7 +54,8 @@
 - A running tracker doesn't save over a record that has been damaged or removed, since it can't tell whether it was taken over first. Its saves fail as not saved until the record is put back.
 - A suspension that couldn't be saved can be gone after a restart. So can what's read by a start that's refused, and what an older tracker learns once it's taken over.
 - A restart suspends nothing by itself. Its reading acts as a refresh's would, permits from before still work, and numbering goes on.
-- At a restart, a silent controller's last report stands. One that the record doesn't know has to answer, and a start that's refused for that names only those. New ones are read first, so that such a start doesn't use up a known one's report of a moment's energy. One that's left out is forgotten as if it gave an empty report.
+- At a restart, a silent controller's last report stands. One that the record doesn't know has to answer, and a start that's refused for that names only those. New ones are read first, so that such a start doesn't use up a known one's report of a moment's energy. One that's left out is forgotten as if it gave an empty report, so its links and sources still count.
+- In a record from before sources were remembered, the known sources are those in its last reports. A version from then refuses a newer record as damaged.
 - A start is refused if the store can't load, if the record is damaged, or if the store can't save. The first two read no controller. One that's refused before saving leaves the store untouched.
 - Starting takes the store over. An older tracker never saves again, and its calls fail as taken over where they'd fail as not saved. It only finds out from a store that answers, so until then it may still give not saved.
 - If an older tracker saves while a new one is starting, the new one carries on from that save, and applies its own reading on top.

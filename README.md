@@ -27,7 +27,7 @@ Your program provides the `Controllers` port, whose `read(controller)` returns t
 | `apply_lock(point, tag)` | Records a lock. A point can have several, with different tags. |
 | `release_lock(point, tag)` | Takes one off, unless an open permit holds the point. Each holds its own points, and a suspended one also holds the verified points that are now nearest to its equipment. |
 | `hand_over(outgoing, incoming)` | Gives the incoming tag to every lock with the outgoing tag, and returns their points, sorted by name. It reads no controller. |
-| `record_dead(part)` | Refreshes, and clears any live test, unless the part is reported as energized. A point has to be locked, and is then verified. Equipment needs no lock, and isn't verified. |
+| `record_dead(part)` | Refreshes, and clears any live test or earlier report of the part as a source, unless it's reported as energized or as a source now. A point has to be locked, and is then verified. Equipment needs no lock, and isn't verified. |
 | `record_live(part)` | Records that a test found energy on a point, on equipment, or on a linked part that no latest report describes, and suspends the permits that this endangers. The part counts as a source until it's tested dead. |
 | `issue(equipment)` | Refreshes, and returns a `Permit`, or fails with a path that's still open. |
 | `close(permit)` | Ends a permit, active or suspended. |
@@ -43,8 +43,9 @@ A call that's refused fails with a `Refusal`, which prints as a sentence.
 - **A tracker doesn't poll by itself.** Call `refresh` as often as your plant needs, and then look at the open permits. Do that even if it failed, since it still acts on the controllers that answered.
 - **It knows only what it reads.** If a point is energized for a moment between two reads, have your provider report it as energized in the second. If that read ends with no report, keep it for the next.
 - **A link counts until staff confirm that it's gone,** since a controller that restarts may leave out a supply that's still there. If nobody now describes the part at its end, that part counts as a source. But nobody can know of a link that was never reported, or was always misspelled, so equipment can get a permit with such a supply unlocked.
+- **A source counts until it's tested dead,** even if its controller stops reporting it and another calls it equipment. `live_parts` doesn't list it, but a refused permit's path starts there.
 - **Allow 5 seconds for each controller.** They're read in turn, so if your own deadline is shorter, one that hangs keeps those after it from being read. They're all named as silent.
-- **It belongs to one task.** A `Tracker` is only in memory, so a new one knows none of an earlier one's locks, live tests or missing links. To keep them, use a `StoredTracker`.
+- **It belongs to one task.** A `Tracker` is only in memory, so a new one knows none of an earlier one's locks, live tests, missing links or past sources. To keep them, use a `StoredTracker`.
 - **A refresh goes through every report,** and searches inside the locks of the active permits. Those behind the same locks share one search, unless energy has got in and each needs a path of its own. That takes about 0.1 s for 200,000 parts. While any permit is suspended, releasing a lock on a verified point makes one search too, which can take nearly as long. A handover with spare locks makes one search for them all, and a second if it's refused.
 
 ## Handing over to the next shift
@@ -149,6 +150,7 @@ The other changes are `:de_energize`, `:add_link`, `:set_report`, `:go_offline` 
 Of a `Tracker`:
 - A permit is issued exactly when every controller has just answered, the equipment is in their reports, and every path to it from a source crosses a verified point.
 - The graph has exactly the parts in the latest reports, and its sources are exactly those that NOTES.md lists. A report that's cut short only adds to that controller's last one.
+- A part that any report has shown as a source counts as one until a dead test on it is accepted, and no other part is remembered as one.
 - A link that any report has shown counts until staff confirm that it's gone, and no other link does. `missing_links` has just those that count and are in no latest report, once each, and it reads no controller.
 - A link is confirmed gone exactly when every controller has just answered, it counts, and none reports it. Beyond what its reading does, that removes the one link and changes nothing else.
 - The check for cut paths ends on every graph, and says "cut" exactly when no path is open. A path that it names is a real one, and is open.
@@ -170,9 +172,9 @@ Of a `StoredTracker`, whether or not it started from a record:
 - Unless a call fails as not saved or taken over, all that it did is in the last record that this tracker saved. So no release or permit succeeds unsaved. A call that changes nothing can succeed even though a newer tracker has replaced that record.
 - If a call isn't saved, only its reading or its live test takes effect in the running tracker. Those suspend permits whatever the store does. A restart may show all of that call or none of it, as Limits says above.
 - A lock, release, handover, dead test, confirmation, permit or closing succeeds exactly when it's saved and meets a `Tracker`'s conditions above.
-- An active permit's points are verified and cut every path, and an open permit's points stay locked. While the tracker runs, no link or live test is forgotten, and no suspended permit becomes active again.
+- An active permit's points are verified and cut every path, and an open permit's points stay locked. While the tracker runs, no link, source or live test is forgotten, and no suspended permit becomes active again.
 - A handover that succeeds changes the locks as a `Tracker`'s does, and returns the same points. One that fails changes no lock in the running tracker. Neither changes a verification, a live test or a permit.
-- A start that succeeds carries on from the very record that it replaces. It has that record's id, locks, live tests, links, verifications, permits and last number, changed only by the latest reports, as a refresh would change them.
+- A start that succeeds carries on from the very record that it replaces. It has that record's id, locks, live tests, links, sources, verifications, permits and last number, changed only by the latest reports, as a refresh would change them.
 - A start uses each controller's answer as a refresh would. That's proved only for a start with the same controllers as before, in the same order. For a controller that has moved in the list, it's neither proved nor tested.
 - Once a tracker knows that it's taken over, it never tries to save again. That it finds out, and so never saves over a newer tracker's record, is only tested.
 - The check for damage catches any record that has one byte changed, or is cut short. That the start is then refused is only tested.
@@ -195,7 +197,7 @@ The compiler rejects a user's code that makes or opens a `Permit`, copies a trac
 - when a start is refused, how it starts with no record, and that a silent controller keeps its last report when the list of controllers has changed
 - that a start takes the store over, even if an older tracker saves in the meantime, and that a late save never replaces a newer one
 - that nothing is written when nothing is unsaved, and that a handover is written once
-- that a record from before handovers still loads
+- that a record from an earlier version still loads, and that the sources in its last reports count
 - the scripted controllers, the scripted store and the store on disk
 
 The tests also compare the check with an enumeration of paths, on every graph of four parts and on generated ones of seven. They compare a whole tracker with a plain model on plants of up to nine parts, where controllers go silent or disagree, and parts and links come, go and change. A stored tracker runs beside it too, through restarts and failed saves, and simulations add lost and late calls, crashes and power cuts. NOTES.md has the open questions, and the finer rules.

@@ -75,6 +75,11 @@ pub unique type Tracker {
     @register.plant.adds_links(old @register.plant, @reports)
   }
 
+  // A part that was ever reported as a source counts as one until it's tested dead.
+  claim every method except [record_dead] {
+    @register.plant.adds_sources(old @register.plant, @reports)
+  }
+
   // No report can take back a source that the last ones showed.
   claim every method except [record_dead] {
     every name: Text {
@@ -135,6 +140,13 @@ pub fn Tracker.new(controllers: [Str]) -> Tracker fails Refusal uses Controllers
   claim if succeeds {
     every a: Text, b: Text {
       result.register.plant.is_linked(a, b) == plant.is_reported_link(result.reports, a, b)
+    }
+  }
+
+  claim if succeeds {
+    every name: Text {
+      result.register.plant.known_sources.has(name)
+        == plant.is_reported_source(result.reports, name)
     }
   }
 
@@ -292,8 +304,9 @@ pub fn Tracker.hand_over(edit self, outgoing: Str, incoming: Str) -> List<Text> 
   @register.hand_over(outgoing, incoming)
 }
 
-// Records that a part was tested dead, which clears any live test if a fresh reading agrees. A
-// point has to be locked, and is then verified. Equipment needs no lock, and is never verified.
+// Records that a part was tested dead, if a fresh reading agrees. That clears any live test, and
+// any earlier report of it as a source. A point has to be locked, and is then verified. Equipment
+// needs no lock, and is never verified.
 pub fn Tracker.record_dead(edit self, part: Str) fails Refusal uses Controllers {
   spec found_live = old @register.plant.found_live
 
@@ -314,6 +327,11 @@ pub fn Tracker.record_dead(edit self, part: Str) fails Refusal uses Controllers 
       == (found_live.has(name) and not (succeeds and name == part))
   }
 
+  claim every name: Text {
+    @register.plant.known_sources.has(name)
+      == (@has_seen_source(old self, name) and not (succeeds and name == part))
+  }
+
   // Whatever the part is now reported as, staff have a way to clear a live test on it.
   claim if all_answered() and not @register.plant.energized.has(part) {
     if @register.plant.equipment.has(part)
@@ -322,13 +340,18 @@ pub fn Tracker.record_dead(edit self, part: Str) fails Refusal uses Controllers 
     }
   }
 
-  // The reading comes first, so a live test that this one clears still counts against a permit.
-  claim permits.are_reviewed(
-    old @register.entries,
-    @register.entries,
-    @register.plant.with_found_live(found_live),
-    @register.verified,
-  )
+  // The reading comes first, so what this test clears still counts against a permit.
+  claim any as_read: plant.Plant {
+    @register.plant.differs_only_in_tests(as_read)
+      and identical(as_read.found_live, found_live)
+      and as_read.adds_sources(old @register.plant, @reports)
+      and permits.are_reviewed(
+        old @register.entries,
+        @register.entries,
+        as_read,
+        @register.verified,
+      )
+  }
 
   @refresh()
   @register.record_dead(part)
@@ -505,4 +528,9 @@ spec fn Tracker.keeps_verified(self, earlier: Tracker, point: Str) -> Bool {
   earlier.is_verified(point)
     and @register.plant.is_point(point)
     and not @register.plant.is_source(point)
+}
+
+// The part was a known source, or the latest reports show it as one.
+spec fn Tracker.has_seen_source(self, earlier: Tracker, name: Str) -> Bool {
+  earlier.register.plant.known_sources.has(name) or plant.is_reported_source(@reports, name)
 }

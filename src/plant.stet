@@ -45,6 +45,9 @@ pub type Plant {
 
   // The parts whose latest test found energy, whatever their controllers say.
   pub found_live: Set<Text> = Set(),
+
+  // The parts that have been reported as sources, and haven't since been tested dead.
+  pub known_sources: Set<Text> = Set(),
 }
   claim every a: Text, b: Text { is_neighbor(@neighbors, a, b) == has_link(@links, a, b) }
   claim has_no_repeat(@links)
@@ -52,6 +55,9 @@ pub type Plant {
 pub fn Plant.of(reports: [Report]) -> Plant {
   claim result.reflects(reports) and result.found_live.is_empty()
   claim every a: Text, b: Text { result.is_linked(a, b) == is_reported_link(reports, a, b) }
+  claim every name: Text {
+    result.known_sources.has(name) == is_reported_source(reports, name)
+  }
 
   var plant = Plant {}
   plant.observe(reports)
@@ -59,10 +65,20 @@ pub fn Plant.of(reports: [Report]) -> Plant {
 }
 
 // All that a plant knows and that the latest reports may not say.
-pub data Memory { links: List<Link>, neighbors: Map<Text, Set<Text>>, found_live: Set<Text> }
+pub data Memory {
+  links: List<Link>,
+  neighbors: Map<Text, Set<Text>>,
+  found_live: Set<Text>,
+  known_sources: Set<Text> = Set(),
+}
 
 pub fn Plant.memory(self) -> Memory {
-  Memory { links: @links, neighbors: @neighbors, found_live: @found_live }
+  Memory {
+    links: @links,
+    neighbors: @neighbors,
+    found_live: @found_live,
+    known_sources: @known_sources,
+  }
 }
 
 // Carries on from what a plant knew, and takes in the latest report of every controller.
@@ -72,7 +88,12 @@ pub fn Plant.restore(memory: Memory, reports: [Report]) -> Plant {
     result.is_linked(a, b) == (has_link(memory.links, a, b) or is_reported_link(reports, a, b))
   }
 
-  var plant = Plant { found_live: memory.found_live }
+  claim every name: Text {
+    result.known_sources.has(name)
+      == (memory.known_sources.has(name) or is_reported_source(reports, name))
+  }
+
+  var plant = Plant { found_live: memory.found_live, known_sources: memory.known_sources }
   add_links(edit plant.links, edit plant.neighbors, memory.links)
 
   // The order of a part's neighbors decides which path a refusal names. Removing a link changes
@@ -85,10 +106,11 @@ pub fn Plant.restore(memory: Memory, reports: [Report]) -> Plant {
   plant
 }
 
-// Takes in the latest report of every controller. They replace the parts, and add to the links.
+// Takes in the latest report of every controller. They replace the parts, and add to the links and
+// the known sources.
 pub fn Plant.observe(edit self, reports: [Report]) {
   claim @reflects(reports) and identical(@found_live, old @found_live)
-  claim @adds_links(old self, reports)
+  claim @adds_links(old self, reports) and @adds_sources(old self, reports)
   claim every part in reports.flat_map(report => report.parts) {
     if part.kind == :source or part.is_energized { @is_source(part.name) }
   }
@@ -96,14 +118,20 @@ pub fn Plant.observe(edit self, reports: [Report]) {
   // The other claims are worded in terms of these two, so they're tied to the reports here.
   claim every name: Text { @is_point(name) == is_reported_point(reports, name) }
   claim every name: Text {
-    @is_source(name) == (@found_live.has(name) or not is_reported_dead(reports, name))
+    @is_source(name)
+      == (@found_live.has(name) or @known_sources.has(name) or not is_reported_dead(reports, name))
   }
 
   parts = reports.flat_map(report => report.parts)
   @points = names_where(parts, part => part.kind is :breaker | :valve | :vent)
   @equipment = names_where(parts, part => part.kind == :equipment)
   @energized = names_where(parts, part => part.kind == :source or part.is_energized)
+  @known_sources.add_all(names_where(parts, part => part.kind == :source))
   add_links(edit @links, edit @neighbors, reports.flat_map(report => report.links))
+}
+
+pub fn sources_in(reports: [Report]) -> Set<Text> {
+  names_where(reports.flat_map(report => report.parts), part => part.kind == :source)
 }
 
 // The links that count but are in none of the reports.
@@ -249,14 +277,21 @@ pub fn Plant.takes_live_test(self, name: Str) -> Bool {
 // Whether energy may come from this part. That's assumed of a part that no controller describes,
 // or that's described both as a point and as equipment, since nobody knows what it is.
 pub fn Plant.is_source(self, name: Str) -> Bool {
-  @energized.has(name) or @found_live.has(name) or @points.has(name) == @equipment.has(name)
+  @energized.has(name)
+    or @found_live.has(name)
+    or @known_sources.has(name)
+    or @points.has(name) == @equipment.has(name)
 }
 
-// The plant has every link in the reports, and just the parts that they describe.
+// The plant has every link and source in the reports, and just the parts that they describe.
 pub spec fn Plant.reflects(self, reports: [Report]) -> Bool {
   parts = reports.flat_map(report => report.parts)
   has_links = every a: Text, b: Text {
     if is_reported_link(reports, a, b) { @is_linked(a, b) }
+  }
+
+  has_sources = every name: Text {
+    if is_reported_source(reports, name) { @known_sources.has(name) }
   }
 
   has_points = every name: Text {
@@ -274,13 +309,21 @@ pub spec fn Plant.reflects(self, reports: [Report]) -> Bool {
     }
   }
 
-  has_links and has_points and has_equipment and has_energy
+  has_links and has_sources and has_points and has_equipment and has_energy
 }
 
 // Its links are just those that it had before, and those in the reports.
 pub spec fn Plant.adds_links(self, before: Plant, reports: [Report]) -> Bool {
   every a: Text, b: Text {
     @is_linked(a, b) == (before.is_linked(a, b) or is_reported_link(reports, a, b))
+  }
+}
+
+// Its known sources are just those that it had before, and those in the reports.
+pub spec fn Plant.adds_sources(self, before: Plant, reports: [Report]) -> Bool {
+  every name: Text {
+    @known_sources.has(name)
+      == (before.known_sources.has(name) or is_reported_source(reports, name))
   }
 }
 
@@ -294,11 +337,18 @@ pub spec fn Plant.drops_link(self, before: Plant, from: Str, to: Str) -> Bool {
 
 // The plant is as it was before, apart from the result of a test on this part.
 pub spec fn Plant.records_test(self, before: Plant, part: Str, is_live: Bool) -> Bool {
-  identical(self, Plant { ..before, found_live: @found_live }) and every name: Text {
+  has_result = every name: Text {
     @found_live.has(name) == if name == part { is_live } else { before.found_live.has(name) }
   }
+
+  has_sources = every name: Text {
+    @known_sources.has(name) == (before.known_sources.has(name) and (is_live or name != part))
+  }
+
+  @differs_only_in_tests(before) and has_result and has_sources
 }
 
-pub spec fn Plant.with_found_live(self, found_live: Set<Text>) -> Plant {
-  Plant { ..self, found_live }
+// It's the same as the other, apart from what a test can change.
+pub spec fn Plant.differs_only_in_tests(self, other: Plant) -> Bool {
+  identical(self, Plant { ..other, found_live: @found_live, known_sources: @known_sources })
 }

@@ -45,6 +45,10 @@ pub fn Register.new(reports: [Report]) -> Register {
     result.plant.is_linked(a, b) == plant.is_reported_link(reports, a, b)
   }
 
+  claim every name: Text {
+    result.plant.known_sources.has(name) == plant.is_reported_source(reports, name)
+  }
+
   claim result.locks.is_empty() and result.verified.is_empty() and result.entries.is_empty()
 
   Register { plant: Plant.of(reports) }
@@ -60,6 +64,10 @@ pub type Snapshot {
 }
 
 pub Snapshot is Bytes
+
+pub fn Snapshot.add_sources(edit self, reports: [Report]) {
+  @plant.known_sources.add_all(plant.sources_in(reports))
+}
 
 pub fn Snapshot.is_sound(self) -> Bool {
   claim result == @keeps_rules()
@@ -129,7 +137,7 @@ pub fn Register.restore(saved: Snapshot, reports: [Report]) -> Register {
 // Takes in the latest report of every controller.
 pub fn Register.observe(edit self, reports: [Report]) {
   claim @plant.reflects(reports) and identical(@plant.found_live, old @plant.found_live)
-  claim @plant.adds_links(old @plant, reports)
+  claim @plant.adds_links(old @plant, reports) and @plant.adds_sources(old @plant, reports)
   claim identical(@locks, old @locks) and @last_number == old @last_number
   claim every point: Text {
     @verified.has(point)
@@ -194,6 +202,7 @@ pub fn Register.record_dead(edit self, part: Str) fails Refusal {
   if @plant.is_point(part) and not has_lock(@locks, part) { fail :not_locked(part) }
   if @plant.energized.has(part) { fail :still_energized(part) }
   _ = @plant.found_live.swap_remove(part)
+  _ = @plant.known_sources.swap_remove(part)
   if @plant.is_point(part) { @verified.add(part) }
 }
 
@@ -458,6 +467,7 @@ pub spec fn Register.has_observed(self, earlier: Register, reports: [Report]) ->
 
   @plant.reflects(reports)
     and @plant.adds_links(earlier.plant, reports)
+    and @plant.adds_sources(earlier.plant, reports)
     and @plant.found_live == earlier.plant.found_live
     and @locks == earlier.locks
     and @last_number == earlier.last_number
@@ -488,6 +498,7 @@ pub spec fn Snapshot.is_of(self, register: Register) -> Bool {
   @plant.links == register.plant.links
     and @plant.neighbors == register.plant.neighbors
     and @plant.found_live == register.plant.found_live
+    and @plant.known_sources == register.plant.known_sources
     and @locks == register.locks
     and @verified == register.verified
     and @entries == register.entries

@@ -48,6 +48,10 @@ pub unique type StoredTracker { pub readonly tracker: Tracker, saver: Saver }
     @tracker.register.plant.adds_links(old @tracker.register.plant, @tracker.reports)
   }
 
+  claim every method except [record_dead] {
+    @tracker.register.plant.adds_sources(old @tracker.register.plant, @tracker.reports)
+  }
+
   claim every method except [record_dead, release_lock] {
     every point: Text {
       @tracker.is_verified(point) == @tracker.keeps_verified(old @tracker, point)
@@ -71,7 +75,22 @@ pub unique type StoredTracker { pub readonly tracker: Tracker, saver: Saver }
   }
 
 // All that a tracker's later answers depend on, apart from its id, which is in the stamp.
-data Contents is Bytes { controllers: List<Text>, reports: List<Report>, register: Snapshot }
+data Contents { controllers: List<Text>, reports: List<Report>, register: Snapshot }
+  where reports.size == controllers.size
+
+Contents is Bytes {
+  is_saved = true
+  version = 2
+
+  fn upgrade(take old: ContentsV1) -> Contents {
+    var snapshot = take old.register
+    snapshot.add_sources(old.reports)
+    Contents { controllers: old.controllers, reports: old.reports, register: snapshot }
+  }
+}
+
+// Its register has no list of known sources, so those in its reports are all that's known.
+data ContentsV1 is Bytes { controllers: List<Text>, reports: List<Report>, register: Snapshot }
   where reports.size == controllers.size
 
 fn contents_of(tracker: Tracker) -> List<u8> {
@@ -318,6 +337,11 @@ pub fn StoredTracker.record_dead(edit self, part: Str) fails Refusal uses Contro
   claim every name: Text {
     @tracker.register.plant.found_live.has(name)
       == ((old @tracker.register.plant.found_live).has(name) and not (succeeds and name == part))
+  }
+
+  claim every name: Text {
+    @tracker.register.plant.known_sources.has(name)
+      == (@tracker.has_seen_source(old @tracker, name) and not (succeeds and name == part))
   }
 
   if_saved(edit @tracker, edit @saver, (edit tracker) => tracker.record_dead(part))

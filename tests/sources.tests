@@ -114,7 +114,7 @@ test "whatever is reported or left out, only a dead test makes a tracker forget 
     if is_known_source or is_disputed {
       expect stored.issue("fan") fails :not_isolated(["ups", "switch", "fan"])
     } else {
-      expect stored.issue("fan") succeeds
+      stored.close(stored.issue("fan"))
     }
   }
 }
