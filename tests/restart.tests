@@ -190,6 +190,38 @@ fn report_of(controller: Str) -> Report {
   report
 }
 
+test "a suspended permit holds a lock that has lost its verification, through a restart" {
+  var stored = isolated_at(["main", "feeder", "inlet"])
+  permit = stored.issue("pump")
+  stored.record_live("feeder")
+  for report in [Report { parts: [], links: [] }, report_of("power")] {
+    Controllers.apply(:set_report("power", report))
+    stored.refresh()
+    expect not stored.tracker.is_verified("main")
+    expect stored.release_lock("main", "ana") fails :lock_in_use("main", [1])
+  }
+
+  stored = start()
+  expect stored.release_lock("main", "ana") fails :lock_in_use("main", [1])
+  stored.close(permit)
+  expect stored.release_lock("main", "ana") succeeds
+}
+
+test "a suspended permit holds an untested lock, unless that's beyond a verified point" {
+  var stored = isolated_at(["feeder", "inlet"])
+  _ = stored.issue("pump")
+  stored.apply_lock("bleed", "ana")
+  expect stored.release_lock("bleed", "ana") succeeds
+  for point in ["bleed", "main"] { stored.apply_lock(point, "ana") }
+  stored.record_live("pump")
+  expect stored.release_lock("bleed", "ana") fails :lock_in_use("bleed", [1])
+  expect stored.release_lock("main", "ana") succeeds
+
+  stored.apply_lock("bleed", "ben")
+  expect stored.hand_over("ana", "ben") fails :lock_in_use("bleed", [1])
+  expect stored.hand_over("ana", "cy") == ["bleed", "feeder", "inlet"]
+}
+
 test "a first start needs every controller, and a store that saves" {
   Controllers.apply(:go_offline("water"))
   expect start() fails :no_answer(["water"])

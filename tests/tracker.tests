@@ -434,6 +434,36 @@ test "a suspended permit holds the lock beyond a live point, until that's verifi
   expect tracker.release_lock("feeder", "ana") fails :lock_in_use("feeder", [1])
 }
 
+test "a suspended permit holds a lock that has lost its verification" {
+  var tracker = isolated_at(["main", "feeder", "inlet"])
+  permit = tracker.issue("pump")
+  tracker.record_live("feeder")
+  for report in [Report { parts: [], links: [] }, report_of("power")] {
+    Controllers.apply(:set_report("power", report))
+    tracker.refresh()
+    expect not tracker.is_verified("main")
+    expect tracker.release_lock("main", "ana") fails :lock_in_use("main", [1])
+  }
+
+  tracker.close(permit)
+  expect tracker.release_lock("main", "ana") succeeds
+}
+
+test "a suspended permit holds an untested lock, unless that's beyond a verified point" {
+  var tracker = isolated_at(["feeder", "inlet"])
+  _ = tracker.issue("pump")
+  tracker.apply_lock("bleed", "ana")
+  expect tracker.release_lock("bleed", "ana") succeeds
+  for point in ["bleed", "main"] { tracker.apply_lock(point, "ana") }
+  tracker.record_live("pump")
+  expect tracker.release_lock("bleed", "ana") fails :lock_in_use("bleed", [1])
+  expect tracker.release_lock("main", "ana") succeeds
+
+  tracker.apply_lock("bleed", "ben")
+  expect tracker.hand_over("ana", "ben") fails :lock_in_use("bleed", [1])
+  expect tracker.hand_over("ana", "cy") == ["bleed", "feeder", "inlet"]
+}
+
 test "a refused release names every permit that holds the point, and reads no controller" {
   var tracker = isolated_at(["main", "feeder", "inlet"])
   _ = tracker.issue("pump")
