@@ -92,6 +92,9 @@ pub unique type Tracker {
     if @register.plant.found_live.has(entry.equipment) { entry.suspension is not none }
   }
 
+  // No call takes off a lock that may be all that protects a suspended permit's crew.
+  claim every method { @register.keeps_crews_locks(old @register) }
+
   // Only a dead test verifies a point.
   claim every method except [record_dead] { (old @register.verified).has_all(@register.verified) }
 

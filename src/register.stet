@@ -402,6 +402,23 @@ pub spec fn Register.is_held(self, point: Str) -> Bool {
   any entry in @entries { permits.holds(entry, point, @plant, @verified) }
 }
 
+// Each lock that could be reached from a suspended permit's equipment, without passing a verified
+// point, is still on, or else one with a new tag has taken its place.
+pub spec fn Register.keeps_crews_locks(self, earlier: Register) -> Bool {
+  every entry in earlier.entries {
+    every point: Text, tag: Text {
+      if entry.suspension is not none
+          and reach.is_near(earlier.plant, earlier.verified, point, entry.equipment)
+          and earlier.is_locked_by(point, tag)
+          and not @is_locked_by(point, tag) {
+        any other: Text {
+          @is_locked_by(point, other) and not earlier.is_locked_by(point, other)
+        }
+      }
+    }
+  }
+}
+
 // The tags differ, the outgoing one has a lock, and no permit holds a spare one.
 pub spec fn Register.can_hand_over(self, outgoing: Str, incoming: Str) -> Bool {
   outgoing != incoming

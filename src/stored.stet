@@ -36,6 +36,8 @@ pub unique type StoredTracker { pub readonly tracker: Tracker, saver: Saver }
       and @tracker.register.follows(old @tracker.register)
   }
 
+  claim every method { @tracker.register.keeps_crews_locks(old @tracker.register) }
+
   claim every method except [close] {
     permits.stay_open(old @tracker.register.entries, @tracker.register.entries)
   }

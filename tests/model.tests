@@ -127,9 +127,10 @@ fn Model.hazards(self, permit: ModelPermit) -> List<Suspension> {
 
 fn Model.holds(self, permit: ModelPermit, point: Name) -> Bool {
   if permit.relies_on.has(point) { return true }
-  if permit.reasons.is_empty() or not @verified.has(point) { return false }
-  point == permit.equipment or @paths([permit.equipment])
-    .any(path => { path[1..].first_where(name => @verified.has(name)) == point })
+  if permit.reasons.is_empty() or not @is_locked(point) { return false }
+  point == permit.equipment or @paths([permit.equipment]).any(path => {
+    path[1..].first_where(name => name == point or @verified.has(name)) == point
+  })
 }
 
 fn Model.holders(self, point: Name) -> List<Int> {
@@ -495,8 +496,10 @@ test "a tracker agrees with the model on which locks a suspended permit holds" (
   is_isolated: [Bool; 9],
   changes: List<Change>,
   found_live: Name,
+  untested: List<Name>,
 ) {
-  steps = suspension_steps(links, is_isolated, changes, found_live)
+  var steps = suspension_steps(links, is_isolated, changes, found_live)
+  for name in untested { steps.push(:lock(name, :ana)) }
   _ = expect_agreement(station_reports(), steps + Name.all.map(name => Step.release(name, :ana)))
 }
 
