@@ -1,7 +1,7 @@
 # Notes
 
 ## Open questions about the spec
-- **May a handover take a spare lock off a point that an open permit holds?** The ticket says that a spare lock is taken off, but rules 2 and 9 say that no lock comes off such a point, and it doesn't name them. So they're kept, and since a handover is whole or nothing, all of it is refused as `lock_in_use`. The point would have stayed locked by the incoming worker, so the owner may want an exception. Until then, staff can hand over to a tag that has no lock there, or close the permit first.
+None.
 
 ## Rules that must always hold
 1. Nobody gets a permit unless every path from every energy source to the equipment crosses a point that's locked and tested dead.
@@ -12,7 +12,7 @@
 6. Nobody can forge a permit, or use one tracker's permit with another, unless they share a record.
 7. A link that was ever reported counts until staff confirm that it's gone.
 8. Equipment that was found live has no active permit, and gets none until it's tested dead.
-9. No lock comes off a verified point while it's nearest to the equipment of an open, suspended permit.
+9. No lock comes off a point that can be reached from an open, suspended permit's equipment without passing a verified point.
 10. Whatever a call has done survives a restart, unless that call failed as not saved or taken over. With unchanged controllers and reports, a restart changes no answer that a refresh wouldn't.
 11. With a store, no release or permit succeeds unsaved, and no failure to save keeps a permit from being suspended.
 12. All of these hold of a tracker that started from a record too. Across a restart, rules 3, 4, 7, 8 and 16 hold only of what was saved.
@@ -35,8 +35,8 @@
 - A test on a name that's reported neither as a point nor as equipment is refused as `not_a_point`. But a live test is taken on a name that no latest report describes, if a link that counts ends at it. That one can't be cleared until the part is reported as a point or as equipment.
 - A point loses its verification when its last lock comes off, or when it's no longer reported as a point. It keeps its locks when it loses its verification.
 - A permit relies on the nearest verified point in each direction from its equipment, when it's issued. While it's active it holds only those, so of two verified points in a row, the farther can be released.
-- A suspended permit also holds every verified point that can be reached from its equipment without passing another, even by way of a source or a missing link. That goes by what's known at the time of the release, which reads no controller. The points that the permit lists don't change.
-- A suspended permit's equipment doesn't shield its own crew, if it's later reported as a point and verified. The permit holds that point, and the nearest verified points beyond it too.
+- A suspended permit also holds every locked point, verified or not, that can be reached from its equipment without passing a verified point, even by way of a source or a missing link, and even if it's no longer reported as a point. That goes by what's known at the time of the release, which reads no controller. The points that the permit lists don't change.
+- A suspended permit's equipment doesn't shield its own crew, if it's later reported as a point and verified. The permit holds that point, and the locks beyond it as far as the nearest verified points.
 - A permit holds every lock on a point that it holds, whoever applied it, and even if no source lies beyond the point. A refused release names every permit that holds the point, oldest first.
 - A handover gives the incoming tag to every lock with the outgoing tag, even on a part that's no longer reported or a point that a permit holds. Where the incoming tag already has a lock, the outgoing one is spare, and is taken off instead.
 - A handover is refused if the tags are the same, otherwise if the outgoing tag has no locks, and otherwise if a permit holds a point with a spare lock. That names the first such point by name, and every permit that holds it, as a release would.

@@ -25,7 +25,7 @@ Your program provides the `Controllers` port, whose `read(controller)` returns t
 | `Tracker(controllers)` | Starts a tracker for the plant that these controllers describe. |
 | `refresh()` | Reads every controller, and suspends the permits that are no longer protected. |
 | `apply_lock(point, tag)` | Records a lock. A point can have several, with different tags. |
-| `release_lock(point, tag)` | Takes one off, unless an open permit holds the point. Each holds its own points, and a suspended one also holds the verified points that are now nearest to its equipment. |
+| `release_lock(point, tag)` | Takes one off, unless an open permit holds the point. Each holds its own points, and a suspended one also holds every locked point, verified or not, that can now be reached from its equipment without passing a verified point. |
 | `hand_over(outgoing, incoming)` | Gives the incoming tag to every lock with the outgoing tag, and returns their points, sorted by name. It reads no controller. |
 | `record_dead(part)` | Refreshes, and clears any live test or earlier report of the part as a source, unless it's reported as energized or as a source now. A point has to be locked, and is then verified. Equipment needs no lock, and isn't verified. |
 | `record_live(part)` | Records that a test found energy on a point, on equipment, or on a linked part that no latest report describes, and suspends the permits that this endangers. The part counts as a source until it's tested dead. |
@@ -46,7 +46,7 @@ A call that's refused fails with a `Refusal`, which prints as a sentence.
 - **A source counts until it's tested dead,** even if its controller stops reporting it and another calls it equipment. `live_parts` doesn't list it, but a refused permit's path starts there.
 - **Allow 5 seconds for each controller.** They're read in turn, so if your own deadline is shorter, one that hangs keeps those after it from being read. They're all named as silent.
 - **It belongs to one task.** A `Tracker` is only in memory, so a new one knows none of an earlier one's locks, live tests, missing links or past sources. To keep them, use a `StoredTracker`.
-- **A refresh goes through every report,** and searches inside the locks of the active permits. Those behind the same locks share one search, unless energy has got in and each needs a path of its own. That takes about 0.1 s for 200,000 parts. While any permit is suspended, releasing a lock on a verified point makes one search too, which can take nearly as long. A handover with spare locks makes one search for them all, and a second if it's refused.
+- **A refresh goes through every report,** and searches inside the locks of the active permits. Those behind the same locks share one search, unless energy has got in and each needs a path of its own. That takes about 0.1 s for 200,000 parts. While any permit is suspended, releasing a lock makes one search too, which can take nearly as long. For an unverified point, that's only round the suspended permits' equipment, with a second if it's refused. A handover with spare locks makes one search for them all, and a second if it's refused.
 
 ## Handing over to the next shift
 At a change of shift the locks stay on, and the next worker takes the keys. Nothing has to be tested again, and permits stay as they are.
@@ -156,11 +156,11 @@ Of a `Tracker`:
 - The check for cut paths ends on every graph, and says "cut" exactly when no path is open. A path that it names is a real one, and is open.
 - A permit relies on just the verified points that can be reached from its equipment, when it's issued, without passing another.
 - A permit stays open until it is itself closed. Its equipment and points never change, and one that's suspended or closed never becomes active again.
-- A release is refused exactly when there's no such lock, or an open permit holds its point. A permit holds the points that it relies on and, once it's suspended, each verified point that can be reached from its equipment without passing another.
+- A release is refused exactly when there's no such lock, or an open permit holds its point. A permit holds the points that it relies on and, once it's suspended, each locked point that can be reached from its equipment without passing a verified point. No call of either kind of tracker takes a lock off one of those, unless a handover puts one with a new tag in its place.
 - Every point that an open permit relies on has a lock. Apart from a handover, only `apply_lock` and `release_lock` change the locks, and only the one that's named.
 - A handover succeeds exactly when the tags differ, the outgoing one has a lock, and no open permit holds a point that has both. The incoming tag is then on each point that had either, and the outgoing one is on none. It returns just the points that had the outgoing tag, once each and sorted.
 - A handover reads no controller, and one that's refused changes nothing. None changes a verification, a live test, a permit or a third worker's lock, and the same points are locked afterward.
-- After a release, each path from a source to an open permit's equipment still crosses a verified point, if it did before. That goes for suspended permits too. But a lock on an unverified point can come off unless a permit relies on that point, even if it's all that protects a crew.
+- After a release, each path from a source to an open permit's equipment still crosses a verified point, if it did before. That goes for suspended permits too.
 - Only a dead test verifies a point, and it does so exactly when every controller has just answered, and the point is locked, still reported as a point, and not reported as energized.
 - A live test is taken on just the parts that are reported as points or as equipment, and those that no latest report describes but a link that counts ends at. It stands until a dead test on that part is accepted. On equipment, that's exactly when every controller has just answered and none reports it as energized. Until then, the equipment has no active permit and gets none.
 - A point that's reported as energized, or tested live, loses its verification, and every permit that relies on it is suspended.

@@ -250,7 +250,8 @@ pub fn Tracker.apply_lock(edit self, point: Str, tag: Str) fails Refusal {
 }
 
 // Refused while an open permit holds the point. Each holds its own points, and a suspended one also
-// holds the verified points that are now nearest to its equipment. It reads no controller.
+// holds every locked point that can be reached from its equipment without passing a verified one.
+// It reads no controller.
 pub fn Tracker.release_lock(edit self, point: Str, tag: Str) fails Refusal {
   claim succeeds
     == ((old @register).is_locked_by(point, tag) and not (old @register).is_held(point))

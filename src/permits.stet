@@ -71,12 +71,11 @@ internal fn suspend_unprotected(edit entries: List<Entry>, plant: Plant, verifie
 }
 
 // Whether the permit keeps every lock on this point from coming off. Once it's suspended, its own
-// points may no longer be what protects its crew, so it holds the nearest verified ones too.
+// points may no longer be what protects its crew, so it holds the locks on everything up to and
+// including the nearest verified points.
 pub spec fn holds(entry: Entry, point: Str, plant: Plant, verified: Set<Text>) -> Bool {
   entry.points.has(point)
-    or (entry.suspension is not none
-      and verified.has(point)
-      and reach.is_near(plant, verified, point, entry.equipment))
+    or (entry.suspension is not none and reach.is_near(plant, verified, point, entry.equipment))
 }
 
 // The numbers of the permits that hold the point. It searches from the point, so that one search
@@ -85,7 +84,9 @@ internal fn holders(entries: [Entry], point: Str, plant: Plant, verified: Set<Te
   claim result
     == entries.filter(entry => holds(entry, point, plant, verified)).map(entry => entry.number)
 
-  needs_search = verified.has(point) and entries.any(entry => entry.suspension is not none)
+  // An unverified point is often open to the whole plant, so it's cheaper to start from the crews.
+  needs_search = entries.any(entry => entry.suspension is not none)
+    and (verified.has(point) or near_suspended(entries, plant, verified).has(point))
   near = if needs_search {
     reach.parts_near(plant, verified, Set.of([Text(point)]))
   } else {
@@ -100,39 +101,41 @@ internal fn holders(entries: [Entry], point: Str, plant: Plant, verified: Set<Te
     .map(entry => entry.number)
 }
 
-// Every point that some permit holds. It searches from all the suspended permits' equipment at
-// once, so that one search serves any number of points.
+// Every part whose locks some permit holds. One search serves any number of points.
 internal fn held_points(entries: [Entry], plant: Plant, verified: Set<Text>) -> Set<Text> {
   claim every point: Text {
     result.has(point) == any entry in entries { holds(entry, point, plant, verified) }
   }
 
-  suspended = entries.filter(entry => entry.suspension is not none)
-  near = reach.parts_near(plant, verified, Set.of(suspended.map(entry => entry.equipment)))
-  prove every a: Text, b: Text {
-    if reach.is_near(plant, verified, a, b) { reach.is_near(plant, verified, b, a) }
-  } by {
-    reach.nearness_goes_both_ways(plant, verified, a, b)
-  }
-
-  prove every point: Text {
-    near.has(point) == any entry in entries {
-      entry.suspension is not none and reach.is_near(plant, verified, point, entry.equipment)
-    }
-  }
-
-  var held = verified.intersection(near)
+  var held = near_suspended(entries, plant, verified)
+  spec near = held
   for at, entry in entries {
     invariant every point: Text {
-      held.has(point)
-        == ((verified.has(point) and near.has(point))
-          or any i in 0..at { entries[i].points.has(point) })
+      held.has(point) == (near.has(point) or any i in 0..at { entries[i].points.has(point) })
     }
 
     held.add_all(entry.points)
   }
 
   held
+}
+
+// Searches from all the suspended permits' equipment at once.
+fn near_suspended(entries: [Entry], plant: Plant, verified: Set<Text>) -> Set<Text> {
+  claim every name: Text {
+    result.has(name) == any entry in entries {
+      entry.suspension is not none and reach.is_near(plant, verified, name, entry.equipment)
+    }
+  }
+
+  prove every a: Text, b: Text {
+    if reach.is_near(plant, verified, a, b) { reach.is_near(plant, verified, b, a) }
+  } by {
+    reach.nearness_goes_both_ways(plant, verified, a, b)
+  }
+
+  suspended = entries.filter(entry => entry.suspension is not none)
+  reach.parts_near(plant, verified, Set.of(suspended.map(entry => entry.equipment)))
 }
 
 // The same permits are open, and the only ones that are still active are those that are protected.

@@ -67,9 +67,23 @@ fn run_in_memory() {
     for tag in ["ana", "ben"] { tracker.apply_lock("breaker {n}", tag) }
   }
 
+  // None of them is verified, but the line's permit holds them all until it's closed.
+  var held = ""
+  { _ = tracker.hand_over("ana", "ben") } catch :lock_in_use(point, _) { held = point }
+  if held != "breaker 1" { panic("the line's permit should hold the spare locks") }
+  tracker.close(tracker.open_permits()[0])
+
+  // This suspends the other permit, whose crew is shut off from the other breakers.
+  tracker.record_live("pump 0")
   if tracker.hand_over("ana", "ben").size != pump_count + 1
       or tracker.lock_tags("breaker 1") != ["ben"] {
     panic("the handover should cover every breaker and the valve, and take the spares off")
+  }
+
+  start = Clock.monotonic()
+  for n in 1..pump_count {
+    tracker.release_lock("breaker {n}", "ben")
+    if Clock.monotonic() - start > 20s { panic("these releases shouldn't each search the plant") }
   }
 
   link_count = site.report.links.size
