@@ -444,6 +444,32 @@ test "a start keeps both its own reading and what an older tracker saved in the 
   expect older.apply_lock("main", "ana") fails :taken_over
 }
 
+// Each save takes a second to arrive, so that other trackers can save first.
+type SlowStore {}
+
+SlowStore is Store {
+  fn load(self) -> Store.load { Store.load() }
+
+  fn save(self, record: [u8], expected: [u8]?) -> Store.save {
+    _ = tasks.sleep(1s)
+    Store.save(record, expected)
+  }
+}
+
+test "a start is refused as not saved if an older tracker never stops saving" {
+  sim.set_max_delay(0ms)
+  var older = start()
+  _ = tasks.all(
+    () => for n in 0..100 {
+      _ = tasks.sleep(700ms)
+      older.apply_lock("main", "{n}")
+    },
+    () => with Store = SlowStore {} { expect start() fails :not_saved },
+  )
+
+  expect start().tracker.lock_tags("main").size == 100
+}
+
 test "a silent controller stops a start if another start has just left it out" {
   sim.set_max_delay(0ms)
   _ = start()
