@@ -21,6 +21,7 @@ pub type Takeover = done(Saver) | overtaken(List<u8>?)
 
 // Saves a tracker's first record, in place of the one that it started from.
 pub fn take_over(found: [u8]?, take first: Record) -> Takeover fails Refusal {
+  claim Store.save.calls.size <= 1
   claim before Store.save(_, expected) { expected == found }
   claim if succeeds and result is :done(saver) {
     saver.stamp == first.stamp and saver.contents == first.contents and saver.was_just_saved()
@@ -50,6 +51,7 @@ pub fn Saver.save(edit self, take contents: List<u8>) fails Refusal {
   }
 
   claim if last Store.save returned :saved { succeeds }
+  claim Store.save.calls.size <= 2
 
   // It only ever asks to replace a record of its own.
   claim before Store.save(_, expected) {

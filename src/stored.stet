@@ -17,6 +17,9 @@ pub unique type StoredTracker { pub readonly tracker: Tracker, saver: Saver }
     }
   }
 
+  // No other tracker can keep a call trying for ever.
+  claim every method { Store.save.calls.size <= 2 }
+
   // A tracker that knows it was taken over never tries to save again.
   claim every method {
     if old @saver.is_taken_over {
@@ -114,6 +117,9 @@ pub fn StoredTracker.new(controllers: [Str]) -> StoredTracker fails Refusal
     result.tracker.controllers.size == controllers.size
       and every i, name in controllers { result.tracker.controllers[i] == name }
   }
+
+  // No other tracker can keep it trying for ever.
+  claim Store.save.calls.size <= 5
 
   // It carries on from the very record that it replaces.
   claim if succeeds {

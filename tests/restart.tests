@@ -470,6 +470,41 @@ test "a start is refused as not saved if an older tracker never stops saving" {
   expect start().tracker.lock_tags("main").size == 100
 }
 
+// In tenths of a second. Most are too short for a slow save to get in.
+type Pause = Int where 0 <= it <= 12
+
+test "however often an older tracker saves, a start ends, and just one of them carries on" (
+  pauses: List<Pause>,
+) {
+  sim.set_max_delay(0ms)
+  var older = start(), accepted = Set<Text>()
+  began = Clock.monotonic()
+  (_, is_started) = tasks.all(
+    () => for at, tenths in pauses {
+      _ = tasks.sleep(100ms * tenths + 1us)
+      older.apply_lock("main", "{at}") catch :taken_over { break }
+      accepted.add("{at}")
+    },
+    () => with Store = SlowStore {} {
+      var has_started = true
+      { _ = start() } catch :not_saved { has_started = false }
+
+      // A start has five tries, and is refused only once they're used up.
+      elapsed = Clock.monotonic() - began
+      expect elapsed <= 5s and (has_started or elapsed == 5s)
+      has_started
+    },
+  )
+
+  if is_started {
+    expect older.apply_lock("bleed", "ana") fails :taken_over
+  } else {
+    expect older.apply_lock("bleed", "ana") succeeds
+  }
+
+  expect Set.of(start().tracker.lock_tags("main")) == accepted
+}
+
 test "a silent controller stops a start if another start has just left it out" {
   sim.set_max_delay(0ms)
   _ = start()
