@@ -20,6 +20,7 @@ None.
 14. A handover changes no verification, live test or permit, and no third worker's lock. The same points are locked afterward as before.
 15. A live test on a linked part is never refused because the reports have left that part out.
 16. A part that any report has shown as a source counts as one until a later dead test on it is accepted.
+17. A start always ends, if its store and controllers answer, and loses nothing that an older tracker saved.
 
 ## Other rules
 - Links carry energy both ways, so an outlet valve needs a lock too, if there's a source beyond it.
@@ -58,4 +59,4 @@ None.
 - In a record from before sources were remembered, the known sources are those in its last reports. A version from then refuses a newer record as damaged.
 - A start is refused if the store can't load, if the record is damaged, or if the store can't save. The first two read no controller. One that's refused before saving leaves the store untouched.
 - Starting takes the store over. An older tracker never saves again, and its calls fail as taken over where they'd fail as not saved. It only finds out from a store that answers, so until then it may still give not saved.
-- If an older tracker saves while a new one is starting, the new one carries on from that save, and applies its own reading on top.
+- If an older tracker saves while a new one is starting, the new one carries on from that save, and applies its own reading on top. If that happens on each of five tries, the start is refused as not saved, and the older tracker carries on.

@@ -124,6 +124,7 @@ pub DiskStore is Store {
 **Limits**
 - **The store is trusted.** A record that's deliberately forged, copied or rolled back isn't detected, and nor is one that's removed.
 - **A restart just after a failed save may or may not show that change.** So a permit whose suspension wasn't saved can be active again, and a live test may have to be recorded again. A start that failed to save may still have taken the store over.
+- **A start tries to save five times.** If an older tracker has saved first each time, the start is refused as `not_saved`. It has then written nothing, and the older one carries on. That's likely on a large plant while the older one saves with no pause, so stop it, and start again. For 200,000 parts, the refusal takes about 3 s.
 - **An older tracker may show stale answers,** and only finds out when it next has something to save. What it reads or is told never reaches the newer one, so stop it, or it can use up a report of a moment's energy. So can a start that fails to save.
 - **A running tracker doesn't save over a record that's damaged or gone.** Its saves fail until that's put back.
 - **The store has no time limit,** so one that hangs holds up the call, unless you set a deadline.
@@ -176,6 +177,7 @@ Of a `StoredTracker`, whether or not it started from a record:
 - A handover that succeeds changes the locks as a `Tracker`'s does, and returns the same points. One that fails changes no lock in the running tracker. Neither changes a verification, a live test or a permit.
 - A start that succeeds carries on from the very record that it replaces. It has that record's id, locks, live tests, links, sources, verifications, permits and last number, changed only by the latest reports, as a refresh would change them.
 - A start uses each controller's answer as a refresh would. That's proved only for a start with the same controllers as before, in the same order. For a controller that has moved in the list, it's neither proved nor tested.
+- A start tries to save at most five times, and any other call at most twice, whatever other trackers do.
 - Once a tracker knows that it's taken over, it never tries to save again. That it finds out, and so never saves over a newer tracker's record, is only tested.
 - The check for damage catches any record that has one byte changed, or is cut short. That the start is then refused is only tested.
 
@@ -184,7 +186,6 @@ The compiler rejects a user's code that makes or opens a `Permit`, copies a trac
 **Where the proofs stop**
 - They take the controllers' reports and the staff's records as true, take a store at its word, and know nothing of what happens between two readings.
 - They're about calls that return. A provider that panics ends the task, and whatever the tracker hasn't saved goes with it. One that never finishes holds up the call.
-- Nothing proves that a start returns. On a large plant, an older tracker that saves with little or no pause can hold it off for as long as that goes on, so stop the older one first. REVIEWS.md has the case.
 - Two trackers are only very unlikely to draw the same id. If your program provides a `Random` that repeats itself, they can, and then each takes the other's permits for its own.
 - Two checks are left for run time, which are that a permit's number and the count of saves don't overflow.
 
@@ -194,7 +195,7 @@ The compiler rejects a user's code that makes or opens a `Permit`, copies a trac
 - the order of the missing links
 - that a restart keeps the order of links and points, and so names the same paths and reasons
 - that a `StoredTracker`'s `refresh` fails while a controller is silent
-- when a start is refused, how it starts with no record, and that a silent controller keeps its last report when the list of controllers has changed
+- that a start ends, when it's refused, how it starts with no record, and that a silent controller keeps its last report when the list of controllers has changed
 - that a start takes the store over, even if an older tracker saves in the meantime, and that a late save never replaces a newer one
 - that nothing is written when nothing is unsaved, and that a handover is written once
 - that a record from an earlier version still loads, and that the sources in its last reports count

@@ -108,8 +108,11 @@ fn contents_of(tracker: Tracker) -> List<u8> {
   })
 }
 
+// On a large plant, an older tracker that never pauses saves first every time.
+const max_tries_to_start = 5
+
 // Carries on from the store's record, if it has one, then reads the controllers and saves. That
-// takes the store over from any older tracker.
+// takes the store over from any older tracker. It's refused as not saved if one keeps saving first.
 pub fn StoredTracker.new(controllers: [Str]) -> StoredTracker fails Refusal
     uses Controllers, Random, Store {
   claim if succeeds { result.is_saved() and result.saver.was_just_saved() }
@@ -132,8 +135,9 @@ pub fn StoredTracker.new(controllers: [Str]) -> StoredTracker fails Refusal
 
   // An older tracker may save during the reading. The same answers are then applied to its record,
   // since a controller reports a moment's energy only once.
-  loop {
+  for tries in 0..max_tries_to_start {
     invariant starts_from(found, stamp, contents) and contents.register.keeps_rules()
+    invariant Store.save.calls.size <= tries
 
     tracker = resume(stamp.tracker_id, contents, controllers, answers)
     match take saver.take_over(found, Record { stamp, contents: contents_of(tracker) }) {
@@ -143,6 +147,8 @@ pub fn StoredTracker.new(controllers: [Str]) -> StoredTracker fails Refusal
 
     (stamp, contents) = starting_point(found)
   }
+
+  fail :not_saved
 }
 
 // A start that's refused keeps nothing that it read, and would use up a report of a moment's

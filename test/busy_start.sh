@@ -6,7 +6,7 @@ set -eu
 folder=$(mktemp -d)
 trap 'touch "$folder/ended"; wait; rm -rf "$folder"' EXIT
 
-stet build test/busy_start/main.stet -o "$folder/tracker"
+stet build tests/programs/busy_start.stet -o "$folder/tracker"
 cd "$folder"
 ./tracker older > found &
 while [ ! -e register ] && kill -0 $!; do sleep 0.1; done
