@@ -3,7 +3,7 @@
 A Stet package that tracks lockouts and work permits. It reads a plant's graph from its controllers, and issues a permit only when every path from every energy source to the equipment crosses a *verified* point: a breaker, valve or vent that's locked and was tested dead.
 
 ## Using it
-Add it with `stet add DIR plant/lockout`, where DIR is this folder. Then write `may use Clock, Random` below its entry in your package.stet. Random gives each tracker its id, and only the scripted controllers use Clock.
+Add it with `stet add DIR plant/lockout`, where DIR is this folder. Then write `may use Clock, Random` below its entry in your package.stet. Random gives each tracker its id, and only the scripted controllers use Clock. Ship your program with `stet release`, which proves some of this package's claims again.
 
 ```stet
 import plant/lockout { Controllers, Permit, Tracker }
@@ -200,5 +200,6 @@ The compiler rejects a user's code that makes or opens a `Permit`, copies a trac
 - that nothing is written when nothing is unsaved, and that a handover is written once
 - that a record from an earlier version still loads, and that the sources in its last reports count
 - the scripted controllers, the scripted store and the store on disk
+- that a program which adds this package can be released. slow/release.sh tries the demo, each call by itself and all of them together. It's too slow for the gate, so run it after any change to the code or its proofs.
 
 The tests also compare the check with an enumeration of paths, on every graph of four parts and on generated ones of seven. They compare a whole tracker with a plain model on plants of up to nine parts, where controllers go silent or disagree, and parts and links come, go and change. A stored tracker runs beside it too, through restarts and failed saves, and simulations add lost and late calls, crashes and power cuts. NOTES.md has the open questions, and the finer rules.

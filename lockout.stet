@@ -193,6 +193,7 @@ pub fn Tracker.refresh(edit self) fails Refusal uses Controllers {
   }
 
   @register.observe(@reports)
+  proof register.live_equipment_has_no_active_permit(@register)
   if not silent.is_empty() { fail :no_answer(silent) }
 }
 

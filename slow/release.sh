@@ -32,7 +32,8 @@ as_a_user() {
 release() {
   echo "Releasing $1"
   cat > main.stet
-  rm -rf proofs saved
+  rm -rf proofs
+  stet needs main.stet --fix
   stet release main.stet
 }
 

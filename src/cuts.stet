@@ -32,7 +32,7 @@ pub fn examine(plant: Plant, isolations: Set<Text>, equipment: Str) -> Finding {
   // Only a linked name can be queued, and only once, so the search ends.
   spec linked = plant.neighbors.values().flat_map(names => names.keys())
   while at < visits.size {
-    decreases visits.size - at + linked.count(name => not seen.has(name))
+    decreases visits.size - at + count_unseen(linked, seen)
 
     // Each visit has an open route back to the equipment, so a source here is a real hazard.
     invariant at <= visits.size and leads_back(plant, isolations, visits, equipment)
@@ -52,24 +52,43 @@ pub fn examine(plant: Plant, isolations: Set<Text>, equipment: Str) -> Finding {
     invariant seen.has_all(nearest)
 
     name = visits[at].name
+    spec earlier = visits
+    spec seen_before = seen
+    spec nearest_before = nearest
     if isolations.has(name) {
       nearest.add(name)
-    } else if plant.is_source(name) {
+    } else if plant.may_be_live(name) {
       return :open(path_back(plant, isolations, visits, equipment, at))
     } else if plant.neighbors.get(name) is some(neighbors) {
-      spec earlier = visits
-      spec seen_before = seen
       prove every other in neighbors { linked.has(other) }
+      prove not plant.is_source(earlier[at].name)
+      prove every other: Text {
+        plant.is_linked(earlier[at].name, other) == neighbors.has(other)
+      }
+
       for neighbor in neighbors {
-        invariant visits.size + linked.count(other => not seen.has(other))
-          <= earlier.size + linked.count(other => not seen_before.has(other))
+        invariant visits.size + count_unseen(linked, seen)
+          <= earlier.size + count_unseen(linked, seen_before)
         invariant earlier.is_prefix_of(visits) and seen.has_all(seen_before)
         invariant every other in neighbors { _rest.has(other) or seen.has(other) }
 
         if not seen.has(neighbor) {
+          spec without = seen
           seen.add(neighbor)
+          proof fewer_are_unseen(linked, without, seen, neighbor)
           visits.push(Visit { name: neighbor, parent: at })
         }
+      }
+
+      prove seen.has_all(neighbors)
+      prove is_contained(plant, nearest, seen, earlier[at].name)
+    }
+
+    prove is_contained(plant, nearest, seen, earlier[at].name)
+    prove every i in 0..=at { visits[i].name == earlier[i].name }
+    prove every other: Text {
+      if is_contained(plant, nearest_before, seen_before, other) {
+        is_contained(plant, nearest, seen, other)
       }
     }
 
@@ -127,7 +146,8 @@ pub spec fn is_cut(plant: Plant, isolations: Set<Text>, equipment: Str) -> Bool 
     prove is_supply_path(plant, [Text(equipment)], equipment)
   }
 
-  every path: List<Text> {
+  // Every real name fits, but a proof's needn't, and no path could end at one that doesn't.
+  equipment.size <= Size.max_items() and every path: List<Text> {
     if is_supply_path(plant, path, equipment) { crosses(path, isolations) }
   }
 }
@@ -197,6 +217,22 @@ spec fn is_contained(plant: Plant, isolations: Set<Text>, zone: Set<Text>, name:
     })
 }
 
+pub spec fn count_unseen(names: [Text], seen: Set<Text>) -> Int {
+  opaque
+
+  claim result >= 0
+
+  names.count(name => not seen.has(name))
+}
+
+pub proof fn fewer_are_unseen(names: [Text], before: Set<Text>, after: Set<Text>, name: Text) {
+  require after.has_all(before)
+  claim count_unseen(names, after) <= count_unseen(names, before)
+  claim if names.has(name) and after.has(name) and not before.has(name) {
+    count_unseen(names, after) < count_unseen(names, before)
+  }
+}
+
 proof fn contained_zone_is_cut(
   plant: Plant,
   isolations: Set<Text>,
@@ -204,6 +240,7 @@ proof fn contained_zone_is_cut(
   equipment: Str,
 ) {
   require zone.has(equipment) and every name in zone { is_contained(plant, isolations, zone, name) }
+  require equipment.size <= Size.max_items()
   claim is_cut(plant, isolations, equipment)
 
   prove every path: List<Text> {

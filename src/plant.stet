@@ -251,7 +251,13 @@ spec fn Link.joins(self, a: Str, b: Str) -> Bool {
   (@from == a and @to == b) or (@from == b and @to == a)
 }
 
-pub fn Plant.is_linked(self, from: Str, to: Str) -> Bool {
+// This and `is_source` have to be specs, since the names on a proof's path have no largest size. A
+// user's release can't prove a claim that passes one to code, though this project's can.
+pub spec fn Plant.is_linked(self, from: Str, to: Str) -> Bool { is_neighbor(@neighbors, from, to) }
+
+pub fn Plant.has_link_between(self, from: Str, to: Str) -> Bool {
+  claim result == @is_linked(from, to)
+
   @neighbors.get(from) is some(names) and names.has(to)
 }
 
@@ -276,7 +282,16 @@ pub fn Plant.takes_live_test(self, name: Str) -> Bool {
 
 // Whether energy may come from this part. That's assumed of a part that no controller describes,
 // or that's described both as a point and as equipment, since nobody knows what it is.
-pub fn Plant.is_source(self, name: Str) -> Bool {
+pub spec fn Plant.is_source(self, name: Str) -> Bool {
+  @energized.has(name)
+    or @found_live.has(name)
+    or @known_sources.has(name)
+    or @points.has(name) == @equipment.has(name)
+}
+
+pub fn Plant.may_be_live(self, name: Str) -> Bool {
+  claim result == @is_source(name)
+
   @energized.has(name)
     or @found_live.has(name)
     or @known_sources.has(name)

@@ -15,30 +15,30 @@ test "a link joins the parts of two controllers, in both directions" {
     Report { parts: [dead("pump", :equipment), dead("fan", :equipment)], links: [] },
   ])
 
-  expect plant.is_linked("breaker", "pump") and plant.is_linked("pump", "breaker")
-  expect not plant.is_linked("pump", "fan")
+  expect plant.has_link_between("breaker", "pump") and plant.has_link_between("pump", "breaker")
+  expect not plant.has_link_between("pump", "fan")
 }
 
 test "breakers, valves and vents are isolation points" {
   plant = plant_of([dead("point", each(Kind.breaker, Kind.valve, Kind.vent))])
-  expect plant.points.has("point") and not plant.is_source("point")
+  expect plant.points.has("point") and not plant.may_be_live("point")
 }
 
 test "a source is one even while it's switched off" {
-  expect plant_of([dead("generator", :source)]).is_source("generator")
+  expect plant_of([dead("generator", :source)]).may_be_live("generator")
 }
 
 test "a part is a source if any controller says that it's energized" {
   quiet = dead("part", each(Kind.all))
   live = Part { ..quiet, is_energized: true }
-  expect plant_of([quiet, live]).is_source("part") and plant_of([live, quiet]).is_source("part")
+  expect plant_of([quiet, live]).may_be_live("part") and plant_of([live, quiet]).may_be_live("part")
 }
 
 test "a part is a source if nobody knows what it is" {
   plant =
     plant_of([dead("disputed", :valve), dead("disputed", :equipment), dead("pump", :equipment)])
-  expect plant.is_source("disputed") and plant.is_source("undescribed")
-  expect not plant.is_source("pump")
+  expect plant.may_be_live("disputed") and plant.may_be_live("undescribed")
+  expect not plant.may_be_live("pump")
 }
 
 test "merging a report again adds nothing" (last: Report, partial: Report) {

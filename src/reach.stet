@@ -19,7 +19,7 @@ pub fn parts_near(plant: Plant, isolations: Set<Text>, starts: Set<Text>) -> Set
   // Only a linked name can be queued, and only once, so the search ends.
   spec linked = plant.neighbors.values().flat_map(names => names.keys())
   while queue.pop() is some(name) {
-    decreases queue.size + linked.count(other => not found.has(other))
+    decreases queue.size + cuts.count_unseen(linked, found)
     invariant found.has_all(starts)
     invariant every other in found { is_near_any(plant, isolations, starts, other) }
     invariant every other in queue { found.has(other) and is_passed(isolations, starts, other) }
@@ -27,6 +27,11 @@ pub fn parts_near(plant: Plant, isolations: Set<Text>, starts: Set<Text>) -> Set
       queue.has(other) or is_finished(plant, isolations, starts, found, other)
     }
 
+    prove every other in found {
+      other == name or queue.has(other) or is_finished(plant, isolations, starts, found, other)
+    }
+
+    prove if not plant.neighbors.has(name) { is_finished(plant, isolations, starts, found, name) }
     neighbors = plant.neighbors.get(name) else continue
     spec queued = queue
     spec found_before = found
@@ -36,8 +41,8 @@ pub fn parts_near(plant: Plant, isolations: Set<Text>, starts: Set<Text>) -> Set
     }
 
     for neighbor in neighbors {
-      invariant queue.size + linked.count(other => not found.has(other))
-        <= queued.size + linked.count(other => not found_before.has(other))
+      invariant queue.size + cuts.count_unseen(linked, found)
+        <= queued.size + cuts.count_unseen(linked, found_before)
       invariant queued.is_prefix_of(queue) and found.has_all(found_before)
       invariant every other in neighbors { _rest.has(other) or found.has(other) }
       invariant every other in found {
@@ -47,7 +52,21 @@ pub fn parts_near(plant: Plant, isolations: Set<Text>, starts: Set<Text>) -> Set
 
       invariant every other in queue { found.has(other) and is_passed(isolations, starts, other) }
 
+      spec without = found
       if found.add(neighbor) and not isolations.has(neighbor) { queue.push(neighbor) }
+      proof cuts.fewer_are_unseen(linked, without, found, neighbor)
+    }
+
+    prove is_finished(plant, isolations, starts, found, name)
+    prove every other in found_before {
+      if is_finished(plant, isolations, starts, found_before, other) {
+        is_finished(plant, isolations, starts, found, other)
+      }
+    }
+
+    prove every other in queued { queue.has(other) }
+    prove every other in found_before {
+      queue.has(other) or is_finished(plant, isolations, starts, found, other)
     }
   }
 

@@ -125,6 +125,11 @@ pub fn Register.restore(saved: Snapshot, reports: [Report]) -> Register {
   restored = Plant.restore(saved.plant, reports)
   var verified = copy saved.verified, entries = copy saved.entries
   review(edit verified, edit entries, restored)
+  prove every point: Text {
+    verified.has(point)
+      == (saved.verified.has(point) and restored.is_point(point) and not restored.is_source(point))
+  }
+
   Register {
     plant: restored,
     locks: saved.locks,
@@ -153,7 +158,7 @@ pub fn Register.observe(edit self, reports: [Report]) {
 
 // Takes away each verification and each permit that the plant no longer bears out.
 inline fn review(edit verified: Set<Text>, edit entries: List<Entry>, plant: Plant) {
-  verified.retain(point => plant.is_point(point) and not plant.is_source(point))
+  verified.retain(point => plant.is_point(point) and not plant.may_be_live(point))
   permits.suspend_unprotected(edit entries, plant, verified)
 }
 
@@ -166,7 +171,7 @@ pub fn Register.confirm_link_gone(edit self, from: Str, to: Str, reports: [Repor
   claim if succeeds { @plant.drops_link(old @plant, from, to) }
 
   if plant.shows_link(reports, Link { from, to }) { fail :link_still_reported(from, to) }
-  if not @plant.is_linked(from, to) { fail :no_such_link(from, to) }
+  if not @plant.has_link_between(from, to) { fail :no_such_link(from, to) }
   @plant.remove_link(from, to)
 }
 
@@ -261,6 +266,19 @@ pub fn Register.release_lock(edit self, point: Str, tag: Str) fails Refusal {
     }
   } by {
     reach.nearest_are_enough(@plant, old @verified, @verified, entry.equipment)
+  }
+
+  prove every entry in @entries {
+    if entry.suspension is none { @verified.has_all(entry.points) }
+  }
+
+  prove every entry in @entries {
+    if entry.suspension is none {
+      cuts.opens_no_path(@plant, old @verified, @verified, entry.equipment)
+    }
+  } by {
+    prove cuts.is_cut(@plant, entry.points, entry.equipment)
+    prove cuts.is_cut(@plant, @verified, entry.equipment)
   }
 }
 
@@ -508,6 +526,33 @@ pub proof fn same_reports_change_no_permit(earlier: Register, later: Register, r
 
   prove every entry in earlier.entries {
     if entry.suspension is none { permits.is_protected(entry, later.plant, later.verified) }
+  }
+
+  prove every entries: List<Entry> {
+    if entries == earlier.entries
+        and permits.are_reviewed(entries, later.entries, later.plant, later.verified) {
+      later.entries == earlier.entries
+    }
+  } by {
+    prove every i, entry in entries {
+      if entry.suspension is none { permits.is_protected(entry, later.plant, later.verified) }
+    } by {
+      prove entry.points == earlier.entries[i].points
+      prove permits.is_protected(earlier.entries[i], later.plant, later.verified)
+    }
+
+    prove every i, entry in entries { identical(later.entries[i], entry) }
+  }
+}
+
+pub proof fn live_equipment_has_no_active_permit(register: Register) {
+  claim every entry in register.entries {
+    if register.plant.found_live.has(entry.equipment) { entry.suspension is not none }
+  } by {
+    prove if entry.suspension is none { not register.plant.is_source(entry.equipment) } by {
+      prove cuts.is_cut(register.plant, entry.points, entry.equipment)
+      prove if entry.points.has(entry.equipment) { register.verified.has(entry.equipment) }
+    }
   }
 }
 

@@ -245,12 +245,9 @@ fn resume(id: Uuid, saved: Contents, controllers: [Str], answers: [Controllers.r
   }
 
   if not silent.is_empty() { fail :no_answer(silent) }
-  Tracker {
-    id,
-    controllers: controllers.map(name => Text(name)),
-    register: Register.restore(saved.register, reports),
-    reports,
-  }
+  restored = Register.restore(saved.register, reports)
+  proof register.live_equipment_has_no_active_permit(restored)
+  Tracker { id, controllers: controllers.map(name => Text(name)), register: restored, reports }
 }
 
 // A controller that's named twice has two reports, so its own place is tried first.
