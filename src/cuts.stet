@@ -217,6 +217,7 @@ spec fn is_contained(plant: Plant, isolations: Set<Text>, zone: Set<Text>, name:
     })
 }
 
+// This goes down as a search goes on, which shows that the search ends.
 pub spec fn count_unseen(names: [Text], seen: Set<Text>) -> Int {
   opaque
 
@@ -246,6 +247,7 @@ proof fn contained_zone_is_cut(
   prove every path: List<Text> {
     if is_supply_path(plant, path, equipment) { crosses(path, isolations) }
   } by {
+    // The path starts at a source and ends inside the zone, so it enters somewhere.
     entering_crosses(plant, isolations, zone, path, path.size - 1)
   }
 }

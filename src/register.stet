@@ -516,7 +516,6 @@ pub proof fn same_reports_change_no_permit(earlier: Register, later: Register, r
   claim later.entries == earlier.entries
 
   prove every name: Text { later.plant.is_source(name) == earlier.plant.is_source(name) }
-  prove every a: Text, b: Text { later.plant.is_linked(a, b) == earlier.plant.is_linked(a, b) }
   prove later.verified.has_all(earlier.verified)
   prove every path: List<Text>, equipment: Text {
     if cuts.is_supply_path(later.plant, path, equipment) {
@@ -540,19 +539,12 @@ pub proof fn same_reports_change_no_permit(earlier: Register, later: Register, r
       prove entry.points == earlier.entries[i].points
       prove permits.is_protected(earlier.entries[i], later.plant, later.verified)
     }
-
-    prove every i, entry in entries { identical(later.entries[i], entry) }
   }
 }
 
 pub proof fn live_equipment_has_no_active_permit(register: Register) {
   claim every entry in register.entries {
     if register.plant.found_live.has(entry.equipment) { entry.suspension is not none }
-  } by {
-    prove if entry.suspension is none { not register.plant.is_source(entry.equipment) } by {
-      prove cuts.is_cut(register.plant, entry.points, entry.equipment)
-      prove if entry.points.has(entry.equipment) { register.verified.has(entry.equipment) }
-    }
   }
 }
 
