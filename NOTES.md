@@ -56,7 +56,6 @@ None.
 - A suspension that couldn't be saved can be gone after a restart. So can what's read by a start that's refused, and what an older tracker learns once it's taken over.
 - A restart suspends nothing by itself. Its reading acts as a refresh's would, permits from before still work, and numbering goes on.
 - At a restart, a silent controller's last report stands. One that the record doesn't know has to answer, and a start that's refused for that names only those. New ones are read first, so that such a start doesn't use up a known one's report of a moment's energy. One that's left out is forgotten as if it gave an empty report, so its links and sources still count.
-- In a record from before sources were remembered, the known sources are those in its last reports. A version from then refuses a newer record as damaged.
 - A start is refused if the store can't load, if the record is damaged, or if the store can't save. The first two read no controller. One that's refused before saving leaves the store untouched.
 - Starting takes the store over. An older tracker never saves again, and its calls fail as taken over where they'd fail as not saved. It only finds out from a store that answers, so until then it may still give not saved.
 - If an older tracker saves while a new one is starting, the new one carries on from that save, and applies its own reading on top. If that happens on each of five tries, the start is refused as not saved, and the older tracker carries on.

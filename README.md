@@ -127,6 +127,7 @@ pub DiskStore is Store {
 - **A start tries to save five times.** If an older tracker has saved first each time, the start is refused as `not_saved`. It has then written nothing, and the older one carries on. That's likely on a large plant while the older one saves with no pause, so stop it, and start again. For 200,000 parts, the refusal takes about 3 s.
 - **An older tracker may show stale answers,** and only finds out when it next has something to save. What it reads or is told never reaches the newer one, so stop it, or it can use up a report of a moment's energy. So can a start that fails to save.
 - **A running tracker doesn't save over a record that's damaged or gone.** Its saves fail until that's put back.
+- **An earlier version's record still loads,** and the sources in its last reports count. But a version from before sources were remembered refuses today's record as damaged.
 - **The store has no time limit,** so one that hangs holds up the call, unless you set a deadline.
 - **Each save writes the whole record.** For 200,000 parts that's 19 MB. A call then takes up to 0.25 s with a fast disk, and a restart 0.4 s.
 

@@ -69,7 +69,7 @@ pub data Memory {
   links: List<Link>,
   neighbors: Map<Text, Set<Text>>,
   found_live: Set<Text>,
-  known_sources: Set<Text> = Set(),
+  known_sources: Set<Text> = Set(),  // A record of version 1 has none.
 }
 
 pub fn Plant.memory(self) -> Memory {

@@ -65,6 +65,7 @@ pub type Snapshot {
 
 pub Snapshot is Bytes
 
+// This is for a snapshot that was saved with no list of known sources.
 pub fn Snapshot.add_sources(edit self, reports: [Report]) {
   @plant.known_sources.add_all(plant.sources_in(reports))
 }

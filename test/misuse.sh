@@ -8,7 +8,7 @@ project=$(mktemp -d)
 unproved=$(mktemp -d)
 trap 'rm -rf "$project" "$unproved"' EXIT
 
-# This line would have `stet add` prove the package again, which slow/add.sh waits for.
+# This line would have `stet add` prove the package again, which slow/release.sh waits for.
 sed '/^must only panic explicitly$/d' lockout.stet > "$unproved/lockout.stet"
 cp -R package.stet lockout.fakes src "$unproved"
 
