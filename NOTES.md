@@ -48,7 +48,7 @@ None.
 - A reading has no age limit, so with ten slow controllers the first report can be 45 seconds old when a permit is issued.
 - A silent controller suspends nothing, and its last report stands. So if a point is energized and dead again while its controller is silent, or the one reply that said so is lost, the point stays verified and its permits active.
 - A controller whose report is cut short by a deadline or a cancel counts as silent. What it did say is added to its last report until a whole one arrives, so it can still suspend a permit.
-- Names and tags are compared exactly, so "Pump" and "pump" are different parts. Lists of them are sorted by their bytes, so capitals come first.
+- Names and tags are compared exactly, so "Pump" and "pump" are different parts. `locks`, `live_parts` and the points that a handover returns are sorted by their bytes, so capitals come first. `lock_tags` isn't sorted: it gives the tags in the order that they were applied, except that the last takes the place of one that comes off. Silent controllers are named in the order that the tracker was given them.
 - A call that changes the record saves it before it returns, even if the call is then refused. If nothing is unsaved, nothing is written.
 - If a save fails, the call fails as not saved, whatever other reason it had. A lock, release, handover, dead test, confirmation, new permit or closing then has no effect. A live test and a reading take effect even so, with their suspensions.
 - After a failed save, each call that can change the record saves again, until one succeeds. That includes a call that's refused.
