@@ -4,39 +4,19 @@ import codec
 import lockout { Controllers, Link, Report, Store, StoredTracker, Tracker }
 import sim
 import tasks
-import ./tracker { leave_out }
+import ./helpers { leave_out, locks, missing_links, report_of, start, stored_isolated_at }
 
 with lockout
 
-fn start() -> StoredTracker { StoredTracker(["power", "water"]) }
-
-fn isolated_at(points: [Str]) -> StoredTracker {
-  var stored = start()
-  for point in points {
-    stored.apply_lock(point, "ana")
-    stored.record_dead(point)
-  }
-
-  stored
-}
-
-fn locks(stored: StoredTracker) -> List<Text> {
-  stored.tracker.locks().map(lock => "{lock.point}/{lock.tag}")
-}
-
-fn missing_links(stored: StoredTracker) -> List<Text> {
-  stored.tracker.missing_links().map(link => "{link.from}-{link.to}")
-}
-
 test "locks, permits and their numbering survive a restart" {
-  var stored = isolated_at(["inlet", "feeder"])
+  var stored = stored_isolated_at(["inlet", "feeder"])
   stored.apply_lock("feeder", "ben")
   permit = stored.issue("pump")
 
   stored = start()
   expect stored.tracker.is_active(permit)
   expect stored.tracker.entry(permit)?.points == Set.of([Text("feeder"), Text("inlet")])
-  expect locks(stored) == ["feeder/ana", "feeder/ben", "inlet/ana"]
+  expect locks(stored.tracker) == ["feeder/ana", "feeder/ben", "inlet/ana"]
   expect stored.release_lock("inlet", "ana") fails :lock_in_use("inlet", [1])
   stored.close(permit)
 
@@ -47,7 +27,7 @@ test "locks, permits and their numbering survive a restart" {
 }
 
 test "a live test and its suspension survive a restart" {
-  var stored = isolated_at(["feeder", "inlet"])
+  var stored = stored_isolated_at(["feeder", "inlet"])
   permit = stored.issue("pump")
   stored.record_live("pump")
   expect stored.tracker.entry(permit)?.suspension == :bypassed(["pump"])
@@ -61,7 +41,7 @@ test "a live test and its suspension survive a restart" {
 }
 
 test "a live test on a part that has dropped out of the reports survives a restart" {
-  var stored = isolated_at(["feeder", "inlet"])
+  var stored = stored_isolated_at(["feeder", "inlet"])
   water = leave_out("water", "pump")
   stored.refresh()
   expect stored.record_live("pump") succeeds
@@ -79,17 +59,17 @@ test "a live test on a part that has dropped out of the reports survives a resta
 }
 
 test "missing links survive a restart, in order" {
-  var stored = isolated_at(["inlet"])
+  var stored = stored_isolated_at(["inlet"])
   Controllers.apply(:set_report("power", Report { parts: [], links: [] }))
   stored.refresh()
 
   stored = start()
-  expect missing_links(stored) == ["grid-main", "main-feeder", "feeder-pump"]
+  expect missing_links(stored.tracker) == ["grid-main", "main-feeder", "feeder-pump"]
   expect stored.issue("pump") fails :not_isolated(["feeder", "pump"])
 }
 
 test "a restart acts on its own reading, and saves that" {
-  var stored = isolated_at(["main", "feeder", "inlet"])
+  var stored = stored_isolated_at(["main", "feeder", "inlet"])
   permit = stored.issue("pump")
   Controllers.apply(:energize("feeder"))
 
@@ -104,7 +84,7 @@ test "a restart acts on its own reading, and saves that" {
 }
 
 test "a restart needs an answer only from a new controller, and forgets one that's left out" {
-  var stored = isolated_at(["feeder", "inlet"])
+  var stored = stored_isolated_at(["feeder", "inlet"])
   permit = stored.issue("pump")
   Controllers.apply(:go_offline("water"))
   stored = start()
@@ -118,11 +98,11 @@ test "a restart needs an answer only from a new controller, and forgets one that
   stored = StoredTracker(["power"])
   expect stored.tracker.entry(permit)?.suspension is not none
   expect stored.tracker.lock_tags("inlet") == ["ana"]
-  expect missing_links(stored) == ["tank-inlet", "inlet-pump", "pump-bleed"]
+  expect missing_links(stored.tracker) == ["tank-inlet", "inlet-pump", "pump-bleed"]
 }
 
 test "while saves fail, only a live test and a reading take effect" {
-  var stored = isolated_at(["feeder", "inlet"])
+  var stored = stored_isolated_at(["feeder", "inlet"])
   permit = stored.issue("pump")
   Store.apply(:fail_saves)
   expect stored.refresh() succeeds
@@ -148,7 +128,7 @@ test "while saves fail, only a live test and a reading take effect" {
 }
 
 test "a start takes the store over, and a save that landed after all is undone by the next" {
-  var first = isolated_at(["feeder", "inlet"]), second = start()
+  var first = stored_isolated_at(["feeder", "inlet"]), second = start()
   permit = second.issue("pump")
   expect first.release_lock("feeder", "ana") fails :taken_over
 
@@ -159,12 +139,12 @@ test "a start takes the store over, and a save that landed after all is undone b
   second.apply_lock("bleed", "ana")
 
   third = start()
-  expect locks(third) == ["bleed/ana", "feeder/ana", "inlet/ana"]
+  expect locks(third.tracker) == ["bleed/ana", "feeder/ana", "inlet/ana"]
   expect third.tracker.is_active(permit)
 }
 
 test "a start is refused if the record is damaged or can't be loaded, and leaves it as it was" {
-  _ = isolated_at(["feeder"])
+  _ = stored_isolated_at(["feeder"])
   whole = Store.record else panic("it has saved")
   reads = Controllers.read.calls.size
   is_cut = each(false, true)
@@ -185,13 +165,8 @@ test "a start is refused if the record is damaged or can't be loaded, and leaves
   expect start().tracker.is_verified("feeder")
 }
 
-fn report_of(controller: Str) -> Report {
-  :report(report) = Controllers.read(controller) else panic("the controller is online")
-  report
-}
-
 test "a suspended permit holds a lock that has lost its verification, through a restart" {
-  var stored = isolated_at(["main", "feeder", "inlet"])
+  var stored = stored_isolated_at(["main", "feeder", "inlet"])
   permit = stored.issue("pump")
   stored.record_live("feeder")
   for report in [Report { parts: [], links: [] }, report_of("power")] {
@@ -208,7 +183,7 @@ test "a suspended permit holds a lock that has lost its verification, through a 
 }
 
 test "a suspended permit holds an untested lock, unless that's beyond a verified point" {
-  var stored = isolated_at(["feeder", "inlet"])
+  var stored = stored_isolated_at(["feeder", "inlet"])
   _ = stored.issue("pump")
   stored.apply_lock("bleed", "ana")
   expect stored.release_lock("bleed", "ana") succeeds
@@ -244,35 +219,35 @@ test "a start that can't save leaves the running tracker in charge" {
 }
 
 test "a load that gets no answer isn't taken for an empty store" {
-  _ = isolated_at(["feeder"])
+  _ = stored_isolated_at(["feeder"])
   Store.load.answer_next(each(:timed_out, :canceled, :malformed))
   expect start() fails :not_loaded
 }
 
 test "each silent controller keeps its own report, however they're now named" {
-  var stored = isolated_at(["feeder", "inlet"])
+  var stored = stored_isolated_at(["feeder", "inlet"])
   permit = stored.issue("pump")
   for controller in ["power", "water"] { Controllers.apply(:go_offline(controller)) }
   expect StoredTracker(["steam", "water", "gas"]) fails :no_answer(["steam", "gas"])
   stored = StoredTracker(each(["water", "power"].list(), ["water", "power", "water"].list()))
-  expect stored.tracker.is_active(permit) and missing_links(stored) == []
+  expect stored.tracker.is_active(permit) and missing_links(stored.tracker) == []
 
   Controllers.apply(:come_online("power"))
   expect stored.refresh() fails :no_answer(_)
-  expect stored.tracker.is_active(permit) and missing_links(stored) == []
+  expect stored.tracker.is_active(permit) and missing_links(stored.tracker) == []
 }
 
 test "a new controller can take an old one's place without suspending anything" {
-  var stored = isolated_at(["feeder", "inlet"])
+  var stored = stored_isolated_at(["feeder", "inlet"])
   permit = stored.issue("pump")
   Controllers.read.answer_next(:report(report_of("water")))
   stored = StoredTracker(["hydraulics", "power"])
-  expect stored.tracker.is_active(permit) and missing_links(stored) == []
+  expect stored.tracker.is_active(permit) and missing_links(stored.tracker) == []
   expect StoredTracker(["hydraulics", "power"]) succeeds
 }
 
 test "a start that a new controller stops doesn't use up a report of a moment's energy" {
-  var stored = isolated_at(["feeder", "inlet"])
+  var stored = stored_isolated_at(["feeder", "inlet"])
   permit = stored.issue("pump")
   Controllers.apply(:energize("feeder"))
   Controllers.apply(:de_energize("feeder"))
@@ -288,7 +263,7 @@ test "a controller that was left out has to answer when it comes back" {
 }
 
 test "a report that's cut short at a restart adds to the last one, and won't do for a new one" {
-  var stored = isolated_at(["feeder", "inlet"])
+  var stored = stored_isolated_at(["feeder", "inlet"])
   permit = stored.issue("pump")
   partial = Report { parts: [], links: [Link { from: "tank", to: "pump" }] }
   Controllers.read.answer_next(:cut_short(:report(partial)))
@@ -297,11 +272,11 @@ test "a report that's cut short at a restart adds to the last one, and won't do 
   Controllers.read.answer_next(:cut_short(:report(partial)))
   stored = start()
   expect stored.tracker.entry(permit)?.suspension == :bypassed(["tank", "pump"])
-  expect stored.tracker.is_verified("feeder") and missing_links(stored) == []
+  expect stored.tracker.is_verified("feeder") and missing_links(stored.tracker) == []
 }
 
 test "a refused call saves its reading, or else fails as not saved" {
-  var stored = isolated_at(["feeder", "inlet"])
+  var stored = stored_isolated_at(["feeder", "inlet"])
   permit = stored.issue("pump")
   Controllers.apply(:energize("feeder"))
   Controllers.apply(:de_energize("feeder"))
@@ -320,7 +295,7 @@ test "a refused call saves its reading, or else fails as not saved" {
 }
 
 test "a dead test that isn't saved leaves a live test standing, but its reading takes effect" {
-  var stored = isolated_at(["feeder", "inlet"])
+  var stored = stored_isolated_at(["feeder", "inlet"])
   permit = stored.issue("pump")
   stored.apply_lock("main", "ana")
   stored.record_live("main")
@@ -332,7 +307,7 @@ test "a dead test that isn't saved leaves a live test standing, but its reading 
 }
 
 test "an older tracker still suspends its own permits, and writes nothing" {
-  var older = isolated_at(["feeder", "inlet"])
+  var older = stored_isolated_at(["feeder", "inlet"])
   permit = older.issue("pump")
   _ = start()
   record = Store.record
@@ -346,10 +321,10 @@ test "an older tracker still suspends its own permits, and writes nothing" {
 }
 
 test "a permit means nothing to a tracker that has another record, or none" {
-  var stored = isolated_at(["feeder", "inlet"])
+  var stored = stored_isolated_at(["feeder", "inlet"])
   permit = stored.issue("pump")
   Store.apply(:set_record(none))
-  var other = isolated_at(["feeder", "inlet"])
+  var other = stored_isolated_at(["feeder", "inlet"])
   _ = other.issue("pump")
   expect other.close(permit) fails :permit_not_open
   expect stored.close(permit) fails :taken_over
@@ -357,10 +332,10 @@ test "a permit means nothing to a tracker that has another record, or none" {
 }
 
 test "a handover is one save, and has no effect if that fails" {
-  var first = isolated_at(["feeder", "inlet"])
+  var first = stored_isolated_at(["feeder", "inlet"])
   Store.apply(:fail_saves)
   expect first.hand_over("ana", "ben") fails :not_saved
-  expect locks(first) == ["feeder/ana", "inlet/ana"]
+  expect locks(first.tracker) == ["feeder/ana", "inlet/ana"]
 
   Store.apply(:recover)
   writes = Store.write_count
@@ -368,14 +343,15 @@ test "a handover is one save, and has no effect if that fails" {
   expect Store.write_count == writes + 1
 
   second = start()
-  expect locks(second) == ["feeder/ben", "inlet/ben"]
+  expect locks(second.tracker) == ["feeder/ben", "inlet/ben"]
   expect second.tracker.is_verified("feeder") and second.tracker.is_verified("inlet")
   expect first.hand_over("ben", "cy") fails :taken_over
-  expect locks(first) == ["feeder/ben", "inlet/ben"] and locks(second) == locks(first)
+  expect locks(first.tracker) == ["feeder/ben", "inlet/ben"]
+    and locks(second.tracker) == locks(first.tracker)
 }
 
 test "a handover that's refused writes nothing, and a stored one reads no controller" {
-  var stored = isolated_at(["feeder", "inlet"])
+  var stored = stored_isolated_at(["feeder", "inlet"])
   stored.apply_lock("inlet", "ben")
   permit = stored.issue("pump")
   reads = Controllers.read.calls.size
@@ -383,7 +359,8 @@ test "a handover that's refused writes nothing, and a stored one reads no contro
   expect stored.hand_over("ana", "ana") fails :same_tag("ana")
   expect stored.hand_over("cy", "ana") fails :no_locks("cy")
   expect stored.hand_over("ana", "ben") fails :lock_in_use("inlet", [1])
-  expect Store.write_count == writes and locks(stored) == ["feeder/ana", "inlet/ana", "inlet/ben"]
+  expect Store.write_count == writes
+    and locks(stored.tracker) == ["feeder/ana", "inlet/ana", "inlet/ben"]
 
   expect stored.hand_over("ana", "cy") == ["feeder", "inlet"]
   expect stored.tracker.is_active(permit) and Controllers.read.calls.size == reads
@@ -408,7 +385,7 @@ test "a record from before handovers still loads, and its locks can be handed ov
   Store.apply(:set_record(record))
   var stored = start()
   expect stored.hand_over("ana", "ben") == ["feeder", "inlet"]
-  expect locks(stored) == ["feeder/ben", "inlet/ben", "main/cy"]
+  expect locks(stored.tracker) == ["feeder/ben", "inlet/ben", "main/cy"]
   expect stored.tracker.open_permits().map(permit => stored.tracker.is_active(permit)) == [true]
   expect stored.tracker.live_parts() == ["main"]
 }
@@ -426,7 +403,7 @@ SlowNetwork is Controllers {
 
 test "a start keeps both its own reading and what an older tracker saved in the meantime" {
   sim.set_max_delay(0ms)
-  var older = isolated_at(["feeder", "inlet"])
+  var older = stored_isolated_at(["feeder", "inlet"])
   permit = older.issue("pump")
   Controllers.apply(:energize("feeder"))
   Controllers.apply(:de_energize("feeder"))
@@ -549,7 +526,7 @@ fn take_keys(incoming: Str) -> Text? {
 }
 
 test "whatever calls are lost or late, trackers that run at once never split a worker's locks" {
-  _ = isolated_at(["feeder", "inlet"])
+  _ = stored_isolated_at(["feeder", "inlet"])
   var accepted = List<Text>()
   simulate(() => {
     accepted = tasks.map(["ben", "cy"], tag => take_keys(tag)).filter_map(tag => tag)
@@ -557,6 +534,6 @@ test "whatever calls are lost or late, trackers that run at once never split a w
 
   stored = start()
   [tag] = stored.tracker.lock_tags("feeder") else panic("the feeder should have one lock")
-  expect locks(stored) == ["feeder/{tag}", "inlet/{tag}"]
+  expect locks(stored.tracker) == ["feeder/{tag}", "inlet/{tag}"]
   expect accepted == [] or accepted == [tag]
 }

@@ -3,18 +3,10 @@
 import lockout { Controllers, Link, Part, Permit, Refusal, Report, Suspension, Tracker }
 import sim
 import tasks
+import ./helpers { describe, isolated_at, leave_out, locks, missing_links }
+import ./helpers { refresh_slowly, report_of }
 
 with lockout
-
-fn isolated_at(points: [Str]) -> Tracker {
-  var tracker = Tracker(["power", "water"])
-  for point in points {
-    tracker.apply_lock(point, "ana")
-    tracker.record_dead(point)
-  }
-
-  tracker
-}
 
 test "a tracker can't start without every controller" {
   expect Tracker(["power", "steam", "water"]) fails :no_answer(["steam"])
@@ -134,22 +126,6 @@ test "whatever calls are lost or late, a re-energized point gets no permit" {
   expect not tracker.is_active(permit) and tracker.open_permits().size == 1
 }
 
-// Runs out of time, and answers with as much as it had read by then.
-type SlowController { partial: Report }
-
-SlowController is Controllers {
-  fn read(self, _controller: Str) -> Controllers.read {
-    _ = tasks.sleep(6s)
-    :report(@partial)
-  }
-}
-
-fn refresh_slowly(edit tracker: Tracker, partial: Report) {
-  with Controllers = SlowController { partial } {
-    expect tracker.refresh() fails :no_answer(["power", "water"])
-  }
-}
-
 test "a report that's cut short still suspends a permit, if it shows a hazard" {
   var tracker = isolated_at(["feeder", "inlet"])
   permit = tracker.issue("pump")
@@ -211,15 +187,6 @@ test "a controller that the caller's deadline leaves unread is named as silent" 
       expect tracker.refresh() fails :no_answer(["power", "water"])
     })
   }
-}
-
-fn report_of(controller: Str) -> Report {
-  :report(report) = Controllers.read(controller) else panic("the controller is online")
-  report
-}
-
-fn missing_links(tracker: Tracker) -> List<Text> {
-  tracker.missing_links().map(link => "{link.from}-{link.to}")
 }
 
 test "a supply that drops out of a report still has to be locked out" {
@@ -341,17 +308,6 @@ test "equipment that's found live has no active permit, and gets none until it's
   expect tracker.is_active(second) and not tracker.is_active(first)
 }
 
-// The controller stops reporting the part and its links. Returns its report from before.
-pub fn leave_out(controller: Str, name: Str) -> Report {
-  whole = report_of(controller)
-  Controllers.apply(:set_report(controller, Report {
-    parts: whole.parts.filter(part => part.name != name),
-    links: whole.links.filter(link => link.from != name and link.to != name),
-  }))
-
-  whole
-}
-
 test "a live test stands on a linked part that has dropped out of the reports" {
   var tracker = isolated_at(["feeder", "inlet"])
   water = leave_out("water", "pump")
@@ -379,14 +335,6 @@ test "a part that nobody describes takes a live test only while a link to it cou
     tracker.confirm_link_gone("pump", "bleed")
     expect tracker.record_live("bleed") fails :not_a_point("bleed")
   }
-}
-
-// Replaces the controller's own description of the part.
-fn describe(controller: Str, part: Part) {
-  var report = report_of(controller)
-  report.parts.retain(other => other.name != part.name)
-  report.parts.push(part)
-  Controllers.apply(:set_report(controller, report))
 }
 
 test "a live test on a point that's later reported as equipment is cleared with no lock" {
@@ -525,8 +473,6 @@ test "closing one of many permits leaves the others open, with their locks" {
     expect tracker.release_lock("main", "ana") fails :lock_in_use("main", [1])
   }
 }
-
-fn locks(tracker: Tracker) -> List<Text> { tracker.locks().map(lock => "{lock.point}/{lock.tag}") }
 
 test "every lock and live test is listed in order, even if its part is no longer reported" {
   var tracker = isolated_at(["main", "inlet", "bleed"])
