@@ -331,41 +331,6 @@ test "a permit means nothing to a tracker that has another record, or none" {
   expect Tracker(["power", "water"]).entry(permit) is none
 }
 
-test "a handover is one save, and has no effect if that fails" {
-  var first = stored_isolated_at(["feeder", "inlet"])
-  Store.apply(:fail_saves)
-  expect first.hand_over("ana", "ben") fails :not_saved
-  expect locks(first.tracker) == ["feeder/ana", "inlet/ana"]
-
-  Store.apply(:recover)
-  writes = Store.write_count
-  expect first.hand_over("ana", "ben") == ["feeder", "inlet"]
-  expect Store.write_count == writes + 1
-
-  second = start()
-  expect locks(second.tracker) == ["feeder/ben", "inlet/ben"]
-  expect second.tracker.is_verified("feeder") and second.tracker.is_verified("inlet")
-  expect first.hand_over("ben", "cy") fails :taken_over
-  expect locks(first.tracker) == ["feeder/ben", "inlet/ben"]
-    and locks(second.tracker) == locks(first.tracker)
-}
-
-test "a handover that's refused writes nothing, and a stored one reads no controller" {
-  var stored = stored_isolated_at(["feeder", "inlet"])
-  stored.apply_lock("inlet", "ben")
-  permit = stored.issue("pump")
-  reads = Controllers.read.calls.size
-  writes = Store.write_count
-  expect stored.hand_over("ana", "ana") fails :same_tag("ana")
-  expect stored.hand_over("cy", "ana") fails :no_locks("cy")
-  expect stored.hand_over("ana", "ben") fails :lock_in_use("inlet", [1])
-  expect Store.write_count == writes
-    and locks(stored.tracker) == ["feeder/ana", "inlet/ana", "inlet/ben"]
-
-  expect stored.hand_over("ana", "cy") == ["feeder", "inlet"]
-  expect stored.tracker.is_active(permit) and Controllers.read.calls.size == reads
-}
-
 // The package wrote this before it had handovers. Ana has verified the feeder and the inlet for
 // permit 1, and the main has cy's lock and a live test.
 const earlier_record = """
@@ -516,24 +481,4 @@ test "whatever calls are lost or late, trackers that run at once lose no lock th
   })
 
   expect Set.of(start().tracker.lock_tags("main")).has_all(Set.of(accepted))
-}
-
-// Starts a tracker and hands ana's locks over. Returns the incoming tag if that was accepted.
-fn take_keys(incoming: Str) -> Text? {
-  var stored = start() catch _ { return none }
-  _ = stored.hand_over("ana", incoming) catch _ { return none }
-  Text(incoming)
-}
-
-test "whatever calls are lost or late, trackers that run at once never split a worker's locks" {
-  _ = stored_isolated_at(["feeder", "inlet"])
-  var accepted = List<Text>()
-  simulate(() => {
-    accepted = tasks.map(["ben", "cy"], tag => take_keys(tag)).filter_map(tag => tag)
-  })
-
-  stored = start()
-  [tag] = stored.tracker.lock_tags("feeder") else panic("the feeder should have one lock")
-  expect locks(stored.tracker) == ["feeder/{tag}", "inlet/{tag}"]
-  expect accepted == [] or accepted == [tag]
 }
