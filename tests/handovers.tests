@@ -1,17 +1,10 @@
-// Handing one worker's locks over to another, with no store and then with one.
+// Handing one worker's locks over to another, with no store and then with one. takeovers.tests has
+// two trackers that do so at once.
 
 import lockout { Controllers, Report, Store }
-import tasks
 import ./helpers { isolated_at, locks, start, stored_isolated_at }
 
 with lockout
-
-// Starts a tracker and hands ana's locks over. Returns the incoming tag if that was accepted.
-fn take_keys(incoming: Str) -> Text? {
-  var stored = start() catch _ { return none }
-  _ = stored.hand_over("ana", incoming) catch _ { return none }
-  Text(incoming)
-}
 
 test "a handover retags one worker's locks, and returns their points in order" {
   var tracker = isolated_at([])
@@ -129,17 +122,4 @@ test "a handover that's refused writes nothing, and a stored one reads no contro
 
   expect stored.hand_over("ana", "cy") == ["feeder", "inlet"]
   expect stored.tracker.is_active(permit) and Controllers.read.calls.size == reads
-}
-
-test "whatever calls are lost or late, trackers that run at once never split a worker's locks" {
-  _ = stored_isolated_at(["feeder", "inlet"])
-  var accepted = List<Text>()
-  simulate(() => {
-    accepted = tasks.map(["ben", "cy"], tag => take_keys(tag)).filter_map(tag => tag)
-  })
-
-  stored = start()
-  [tag] = stored.tracker.lock_tags("feeder") else panic("the feeder should have one lock")
-  expect locks(stored.tracker) == ["feeder/{tag}", "inlet/{tag}"]
-  expect accepted == [] or accepted == [tag]
 }

@@ -1,7 +1,7 @@
-// Which locks an open permit keeps from coming off.
+// Which locks an open permit keeps from coming off, with no store and then with one.
 
 import lockout { Controllers, Link, Part, Permit, Report }
-import ./helpers { describe, isolated_at, report_of }
+import ./helpers { describe, isolated_at, report_of, start, stored_isolated_at }
 
 with lockout
 
@@ -131,4 +131,36 @@ test "equipment that has become a verified point doesn't shield its own crew" {
   tracker.record_dead("pump")
   point = each("main", "pump")
   expect tracker.release_lock(point, "ana") fails :lock_in_use(point, [1])
+}
+
+test "a stored tracker's suspended permit holds the same untested locks" {
+  var stored = stored_isolated_at(["feeder", "inlet"])
+  _ = stored.issue("pump")
+  stored.apply_lock("bleed", "ana")
+  expect stored.release_lock("bleed", "ana") succeeds
+  for point in ["bleed", "main"] { stored.apply_lock(point, "ana") }
+  stored.record_live("pump")
+  expect stored.release_lock("bleed", "ana") fails :lock_in_use("bleed", [1])
+  expect stored.release_lock("main", "ana") succeeds
+
+  stored.apply_lock("bleed", "ben")
+  expect stored.hand_over("ana", "ben") fails :lock_in_use("bleed", [1])
+  expect stored.hand_over("ana", "cy") == ["bleed", "feeder", "inlet"]
+}
+
+test "a suspended permit holds a lock that has lost its verification, through a restart" {
+  var stored = stored_isolated_at(["main", "feeder", "inlet"])
+  permit = stored.issue("pump")
+  stored.record_live("feeder")
+  for report in [Report { parts: [], links: [] }, report_of("power")] {
+    Controllers.apply(:set_report("power", report))
+    stored.refresh()
+    expect not stored.tracker.is_verified("main")
+    expect stored.release_lock("main", "ana") fails :lock_in_use("main", [1])
+  }
+
+  stored = start()
+  expect stored.release_lock("main", "ana") fails :lock_in_use("main", [1])
+  stored.close(permit)
+  expect stored.release_lock("main", "ana") succeeds
 }
