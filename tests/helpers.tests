@@ -1,5 +1,6 @@
 // What the other files here share. Most of it is for the pump station, which lockout.fakes draws.
 
+import codec
 import lockout { Controllers, Part, Report, StoredTracker, Tracker }
 import tasks
 
@@ -76,4 +77,8 @@ pub fn refresh_slowly(edit tracker: Tracker, partial: Report) {
   with Controllers = SlowController { partial } {
     expect tracker.refresh() fails :no_answer(["power", "water"])
   }
+}
+
+pub fn decoded(base64: Str) -> List<u8> {
+  codec.from_base64_wrapped(base64) else panic("it's base64")
 }

@@ -1,7 +1,7 @@
 // A part that has been reported as a source counts as one until it's tested dead.
 
-import codec
 import lockout { Controllers, Kind, Link, Part, Report, Store, StoredTracker, Tracker }
+import ./helpers { decoded }
 
 fn part(name: Str, kind: Kind) -> Part { Part { name, kind, is_energized: kind == :source } }
 
@@ -24,6 +24,24 @@ with Controllers = backed_up_fan(), Store = lockout.ScriptedStore()
 fn describe_ups(kind: Kind?) {
   Controllers.apply(:set_report("battery", battery_report(kind)))
 }
+
+type Event = describe(Kind?) | cut_short | restart(has_battery: Bool) | test_dead(is_saved: Bool)
+
+// The package wrote this before it kept a list of sources, on a start with both controllers.
+const version_1_record = """
+  AAAAAAAAAOvI4qdx0HRPF4LGDe2Cg/Rht7Kg3gEAYh+qRaakOz4VOR8cXGoKK4k8uVjIg7MtqFz70mJHYmF0dGVy
+  eUVwYW5lbIV/EEMaWF4XtqvtAGCDJHParZ/XogJhCrgVRnN3aXRjaEN1cHNDZmFuRnN3aXRjaGBmQ3Vwc2FGc3dp
+  dGNoRnN3aXRjaGJDdXBzQ2ZhbkNmYW5hRnN3aXRjaGBgogIkcxj8YKED3zBQOwVRQ3Vwc8AXMgGiAmEKuBVGc3dp
+  dGNoQ3Vwc0NmYW5Gc3dpdGNoowPfMFA7BVFDdXBzwIXmAEZzd2l0Y2jAtPIAQ2ZhbsCF5gA=
+  """
+
+// The package wrote this on a start with both controllers, and then a restart with only "panel".
+const version_2_record = """
+  AAAAAAAAANxAl7lZTQO484LGDe2Cg/Rht7Kg3gIAYh9pT9JYbvbtOB81bCz4raEdhFi5hAAAsy2oXPvSAmFFcGFu
+  ZWyFfxBDGlheF7ar7QBghCRz8Z7arZ/XogJhCrgVRnN3aXRjaEN1cHNDZmFuRnN3aXRjaGFDdXBzYGZDdXBzYUZz
+  d2l0Y2hGc3dpdGNoYkN1cHNDZmFuQ2ZhbmFGc3dpdGNoYGChAiRzGPyiAmEKuBVGc3dpdGNoQ3Vwc0NmYW5Gc3dp
+  dGNoowPfMFA7BVFDdXBzwIXmAEZzd2l0Y2jAtPIAQ2ZhbsCF5gA=
+  """
 
 test "a source that drops out of a report still has to be locked out" {
   var tracker = Tracker(["battery", "panel"])
@@ -75,8 +93,6 @@ test "a dead test clears a source that's no longer reported as one, until it is 
   expect stored.tracker.entry(saved_permit)?.suspension == :bypassed(["ups", "switch", "fan"])
 }
 
-type Event = describe(Kind?) | cut_short | restart(has_battery: Bool) | test_dead(is_saved: Bool)
-
 test "whatever is reported or left out, only a dead test makes a tracker forget a source" (
   events: List<Event>,
 ) {
@@ -119,17 +135,8 @@ test "whatever is reported or left out, only a dead test makes a tracker forget 
   }
 }
 
-// The package wrote this before it kept a list of sources, on a start with both controllers.
-const earlier_record = """
-  AAAAAAAAAOvI4qdx0HRPF4LGDe2Cg/Rht7Kg3gEAYh+qRaakOz4VOR8cXGoKK4k8uVjIg7MtqFz70mJHYmF0dGVy
-  eUVwYW5lbIV/EEMaWF4XtqvtAGCDJHParZ/XogJhCrgVRnN3aXRjaEN1cHNDZmFuRnN3aXRjaGBmQ3Vwc2FGc3dp
-  dGNoRnN3aXRjaGJDdXBzQ2ZhbkNmYW5hRnN3aXRjaGBgogIkcxj8YKED3zBQOwVRQ3Vwc8AXMgGiAmEKuBVGc3dp
-  dGNoQ3Vwc0NmYW5Gc3dpdGNoowPfMFA7BVFDdXBzwIXmAEZzd2l0Y2jAtPIAQ2ZhbsCF5gA=
-  """
-
 test "the sources in an earlier record's last reports count, until they're tested dead" {
-  record = codec.from_base64_wrapped(earlier_record) else panic("it's base64")
-  Store.apply(:set_record(record))
+  Store.apply(:set_record(decoded(version_1_record)))
   describe_ups(none)
   controllers = each(["panel"].list(), ["battery", "panel"].list())
   for _ in 0..2 {
@@ -141,4 +148,10 @@ test "the sources in an earlier record's last reports count, until they're teste
   stored.record_dead("ups")
   stored = StoredTracker(controllers)
   expect stored.issue("fan") succeeds
+}
+
+test "a source that's in a record, but in none of its reports, still counts" {
+  Store.apply(:set_record(decoded(version_2_record)))
+  var stored = StoredTracker(["panel"])
+  expect stored.issue("fan") fails :not_isolated(["ups", "switch", "fan"])
 }
