@@ -1,7 +1,7 @@
 // A part that's found live counts as a source until it's tested dead.
 
-import lockout { Controllers, Part }
-import ./helpers { describe, isolated_at, leave_out }
+import lockout { Controllers, Part, Report }
+import ./helpers { describe, isolated_at, leave_out, report_of, start }
 
 with lockout
 
@@ -80,4 +80,24 @@ test "a dead test on equipment that's refused leaves its live test standing" {
   expect tracker.record_dead("pump") fails :still_energized("pump")
   Controllers.apply(:de_energize("pump"))
   expect tracker.issue("pump") fails :not_isolated(["pump"])
+}
+
+test "a live test on a source that was left out of a report can't be cleared, and stops no permit" {
+  var stored = start()
+  power = report_of("power")
+  Controllers.apply(:set_report("power", Report { parts: [], links: [] }))
+  stored.refresh()
+  expect stored.record_live("grid") succeeds
+
+  Controllers.apply(:set_report("power", power))
+  expect stored.record_dead("grid") fails :not_a_point("grid")
+  for point in ["feeder", "inlet"] {
+    stored.apply_lock(point, "ana")
+    stored.record_dead(point)
+  }
+
+  permit = stored.issue("pump")
+  expect stored.tracker.entry(permit)?.number == 1
+  expect stored.tracker.entry(permit)?.points == Set.of([Text("feeder"), Text("inlet")])
+  expect stored.tracker.live_parts() == ["grid"]
 }

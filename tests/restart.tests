@@ -159,3 +159,48 @@ test "a permit means nothing to a tracker that has another record, or none" {
   expect stored.close(permit) fails :taken_over
   expect Tracker(["power", "water"]).entry(permit) is none
 }
+
+test "a restart acts on the answer of a controller that has moved in the list" {
+  var stored = stored_isolated_at(["feeder", "inlet"])
+  permit = stored.issue("pump")
+  Controllers.apply(:energize("feeder"))
+
+  stored = StoredTracker(["water", "power"])
+  expect stored.tracker.entry(permit)?.suspension == :lost_verification("feeder")
+  expect stored.tracker.lock_tags("feeder") == ["ana"] and stored.tracker.is_verified("inlet")
+}
+
+test "silent controllers are named in the order that the latest start gave them" {
+  _ = start()
+  var stored = StoredTracker(["water", "power"])
+  for controller in ["power", "water"] { Controllers.apply(:go_offline(controller)) }
+  expect stored.refresh() fails :no_answer(["water", "power"])
+}
+
+test "a point's tags keep their order through a restart, and the list of all locks is sorted" {
+  var stored = start()
+  for tag in ["cy", "ana", "Ben"] { stored.apply_lock("feeder", tag) }
+  if each(false, true) { stored = start() }
+  expect stored.tracker.lock_tags("feeder") == ["cy", "ana", "Ben"]
+  expect locks(stored.tracker) == ["feeder/Ben", "feeder/ana", "feeder/cy"]
+
+  stored.release_lock("feeder", "cy")
+  expect stored.tracker.lock_tags("feeder") == ["Ben", "ana"]
+}
+
+test "a restart with no controllers keeps the locks, and suspends a permit for good" {
+  var stored = stored_isolated_at(["feeder", "inlet"])
+  first = stored.issue("pump")
+
+  stored = StoredTracker([])
+  expect locks(stored.tracker) == ["feeder/ana", "inlet/ana"]
+  expect stored.tracker.entry(first)?.suspension == :lost_verification("feeder")
+
+  stored = start()
+  expect stored.tracker.entry(first)?.suspension == :lost_verification("feeder")
+  expect stored.issue("pump") fails :not_isolated(["tank", "inlet", "pump"])
+  for point in ["feeder", "inlet"] { stored.record_dead(point) }
+  second = stored.issue("pump")
+  expect stored.tracker.entry(second)?.number == 2
+  expect stored.tracker.entry(second)?.points == Set.of([Text("feeder"), Text("inlet")])
+}

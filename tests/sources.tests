@@ -1,7 +1,7 @@
 // A part that has been reported as a source counts as one until it's tested dead.
 
 import lockout { Controllers, Kind, Link, Part, Report, Store, StoredTracker, Tracker }
-import ./helpers { decoded }
+import ./helpers { decoded, describe, start }
 
 fn part(name: Str, kind: Kind) -> Part { Part { name, kind, is_energized: kind == :source } }
 
@@ -91,6 +91,25 @@ test "a dead test clears a source that's no longer reported as one, until it is 
   stored.refresh()
   expect tracker.entry(permit)?.suspension == :bypassed(["ups", "switch", "fan"])
   expect stored.tracker.entry(saved_permit)?.suspension == :bypassed(["ups", "switch", "fan"])
+}
+
+test "a point that was once reported as a source is cleared only by a dead test under a lock"
+    with Controllers = lockout.pump_station() {
+  var stored = start()
+  describe("power", part("main", :source))
+  stored.refresh()
+  describe("power", part("main", :breaker))
+  stored.apply_lock("inlet", "ana")
+  stored.record_dead("inlet")
+  expect stored.issue("pump") fails :not_isolated(["main", "feeder", "pump"])
+  expect stored.tracker.live_parts() == []
+  expect stored.record_dead("main") fails :not_locked("main")
+
+  stored.apply_lock("main", "ana")
+  stored.record_dead("main")
+  permit = stored.issue("pump")
+  expect stored.tracker.entry(permit)?.number == 1
+  expect stored.tracker.entry(permit)?.points == Set.of([Text("inlet"), Text("main")])
 }
 
 test "whatever is reported or left out, only a dead test makes a tracker forget a source" (
