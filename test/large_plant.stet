@@ -3,41 +3,23 @@
 // then with one on a real disk.
 
 import io
-import lockout { Controllers, Kind, Link, Part, Report, Store, StoredTracker, Tracker }
+import lockout { Controllers, Link, Report, Store, StoredTracker, Tracker }
 import /demo/disk_store { DiskStore }
+import /tests/programs/sites { Site }
 
 const line_length = 100_000
 const pump_count = 50_000
 
-type Site { report: Report }
-
-Site is Controllers {
-  fn read(self, _controller: Str) -> Controllers.read { :report(@report) }
-}
-
-fn attach(edit report: Report, name: Str, kind: Kind, supply: Str) {
-  report.parts.push(Part { name, kind, is_energized: false })
-  report.links.push(Link { from: supply, to: name })
-}
-
-fn large_report() -> Report {
-  var report = Report {
-    parts: [Part { name: "grid", kind: :source, is_energized: true }],
-    links: [],
-  }
-
-  for n in 0..pump_count {
-    attach(edit report, "breaker {n}", :breaker, "grid")
-    attach(edit report, "pump {n}", :equipment, "breaker {n}")
-  }
-
-  attach(edit report, "line 0", :valve, "grid")
-  for n in 1..=line_length { attach(edit report, "line {n}", :equipment, "line {n - 1}") }
-  report
+fn large_site() -> Site {
+  var site = Site()
+  site.attach_pumps(pump_count)
+  site.attach("line 0", :valve, "grid")
+  for n in 1..=line_length { site.attach("line {n}", :equipment, "line {n - 1}") }
+  site
 }
 
 fn run_in_memory() {
-  var site = Site { report: large_report() }
+  var site = large_site()
   var tracker = with Controllers = site { Tracker(["site"]) }
   with Controllers = site {
     var path_size = 0
@@ -93,7 +75,7 @@ fn run_in_memory() {
 }
 
 fn run_with_store() {
-  var site = Site { report: large_report() }
+  var site = large_site()
   var older = with Controllers = site { StoredTracker(["site"]) }
   permit = with Controllers = site {
     older.apply_lock("line 0", "ana")

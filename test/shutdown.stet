@@ -2,7 +2,8 @@
 // suspended, so it mustn't slow down with each one. Nor must a release, once they're suspended.
 // A handover mustn't slow down with each spare lock.
 
-import lockout { Controllers, Kind, Link, Part, Report, Tracker }
+import lockout { Controllers, Tracker }
+import /tests/programs/sites { Site }
 
 const fan_count = 3_000
 const permit_count = 200
@@ -15,38 +16,23 @@ table Layout      | unit_count: Int | is_in_line: Bool | has_vents: Bool {
   growing_lockout | 2               | true             | true
 }
 
-type Site { report: Report }
-
-Site is Controllers {
-  fn read(self, _controller: Str) -> Controllers.read { :report(@report) }
-}
-
-fn attach(edit report: Report, name: Str, kind: Kind, supply: Str) {
-  report.parts.push(Part { name, kind, is_energized: false })
-  report.links.push(Link { from: supply, to: name })
-}
-
 // The fans are dealt out to the units in turn, so permits in a row are in different units.
-fn report_for(layout: Layout) -> Report {
-  var report = Report {
-    parts: [Part { name: "grid", kind: :source, is_energized: true }],
-    links: [],
-  }
-
+fn site_for(layout: Layout) -> Site {
+  var site = Site()
   units = layout.unit_count
   for n in 0..fan_count {
     if n < units {
-      attach(edit report, "main {n}", :breaker, "grid")
-      attach(edit report, "fan {n}", :equipment, "main {n}")
+      site.attach("main {n}", :breaker, "grid")
+      site.attach("fan {n}", :equipment, "main {n}")
     } else {
       supply = if layout.is_in_line { n - units } else { n % units }
-      attach(edit report, "fan {n}", :equipment, "fan {supply}")
+      site.attach("fan {n}", :equipment, "fan {supply}")
     }
 
-    if n < permit_count { attach(edit report, "vent {n}", :vent, "fan {n}") }
+    if n < permit_count { site.attach("vent {n}", :vent, "fan {n}") }
   }
 
-  report
+  site
 }
 
 fn lock_out(edit tracker: Tracker, point: Str) {
@@ -128,7 +114,7 @@ fn hands_over_quickly() -> Bool {
 
 fn main() {
   slow = Layout.all.filter(layout => {
-    with Controllers = Site { report: report_for(layout) } { not stays_quick(layout) }
+    with Controllers = site_for(layout) { not stays_quick(layout) }
   })
 
   if not slow.is_empty() {
@@ -137,7 +123,7 @@ fn main() {
     )
   }
 
-  with Controllers = Site { report: report_for(:growing_lockout) } {
+  with Controllers = site_for(:growing_lockout) {
     if not hands_over_quickly() { panic("a handover should be quick with many spare locks") }
   }
 }

@@ -2,32 +2,21 @@
 // older one.
 
 import io
-import lockout { Controllers, Link, Part, Report, Store, StoredTracker }
+import lockout { Controllers, Store, StoredTracker }
 import /demo/disk_store { DiskStore }
+import ./sites { Site }
 
 const pump_count = 100_000
 
-type Site { report: Report }
+// Its last pump is switched on or off between reads, so that each refresh has something to save.
+type Switching { site: Site }
 
-Site is Controllers {
+Switching is Controllers {
   fn read(edit self, _controller: Str) -> Controllers.read {
-    edit pump = @report.parts[@report.parts.size - 1]
+    edit pump = @site.report.parts[@site.report.parts.size - 1]
     pump.is_energized = not pump.is_energized
-    :report(@report)
+    :report(@site.report)
   }
-}
-
-fn large_site() -> Site {
-  var parts: List<Part> = [Part { name: "grid", kind: :source, is_energized: true }]
-  var links = List<Link>()
-  for n in 0..pump_count {
-    parts.push(Part { name: "breaker {n}", kind: :breaker, is_energized: false })
-    parts.push(Part { name: "pump {n}", kind: :equipment, is_energized: false })
-    links.push(Link { from: "grid", to: "breaker {n}" })
-    links.push(Link { from: "breaker {n}", to: "pump {n}" })
-  }
-
-  Site { report: Report { parts, links } }
 }
 
 // Refreshes until it has made one save after the newer start has ended.
@@ -55,7 +44,9 @@ fn start_newer() -> Text {
 }
 
 fn main() {
-  with Controllers = large_site(), Store = DiskStore { path: "register" } {
+  var site = Site()
+  site.attach_pumps(pump_count)
+  with Controllers = Switching { site }, Store = DiskStore { path: "register" } {
     Console.print(if Env.args() is ["older"] { run_older() } else { start_newer() })
   }
 }
