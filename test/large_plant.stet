@@ -18,59 +18,88 @@ fn large_site() -> Site {
   site
 }
 
+// Each check carries on from the one before, with the same tracker.
 fn run_in_memory() {
   var site = large_site()
   var tracker = with Controllers = site { Tracker(["site"]) }
   with Controllers = site {
-    var path_size = 0
-    { _ = tracker.issue("line {line_length}") } catch :not_isolated(path) { path_size = path.size }
-    if path_size != line_length + 2 { panic("the refusal should name the whole line") }
-
-    for (point, equipment) in [("line 0", "line {line_length}"), ("breaker 0", "pump 0")] {
-      tracker.apply_lock(point, "ana")
-      tracker.record_dead(point)
-      _ = tracker.issue(equipment)
-    }
+    check_refusal_names_whole_line(edit tracker)
+    issue_behind(edit tracker, "line 0", "line {line_length}")
+    issue_behind(edit tracker, "breaker 0", "pump 0")
   }
 
   site.report.links.push(Link { from: "pump 1", to: "line 1" })
-  with Controllers = site { tracker.refresh() }
-  if tracker.open_permits().map(permit => tracker.is_active(permit)) != [false, true] {
-    panic("only the line's permit should be suspended")
-  }
-
-  // The new link leads through the grid, so the line's permit now holds this breaker too.
-  var holders = List<Int>()
-  tracker.release_lock("breaker 0", "ana") catch :lock_in_use(_, numbers) { holders = numbers }
-  if holders != [1, 2] { panic("both permits should hold the breaker") }
+  with Controllers = site { check_new_link_suspends_line(edit tracker) }
+  check_both_permits_hold_breaker(edit tracker)
 
   // Each of the other breakers gets two locks, so one is spare.
   for n in 1..pump_count {
     for tag in ["ana", "ben"] { tracker.apply_lock("breaker {n}", tag) }
   }
 
-  // None of them is verified, but the line's permit holds them all until it's closed.
-  var held = ""
-  { _ = tracker.hand_over("ana", "ben") } catch :lock_in_use(point, _) { held = point }
-  if held != "breaker 1" { panic("the line's permit should hold the spare locks") }
+  check_line_holds_spares(edit tracker)
   tracker.close(tracker.open_permits()[0])
 
   // This suspends the other permit, whose crew is shut off from the other breakers.
   tracker.record_live("pump 0")
+  check_handover_takes_spares_off(edit tracker)
+  check_releases_stay_quick(edit tracker)
+  check_every_link_goes_missing(edit tracker, site.report.links.size)
+}
+
+fn issue_behind(edit tracker: Tracker, point: Str, equipment: Str) {
+  tracker.apply_lock(point, "ana")
+  tracker.record_dead(point)
+  _ = tracker.issue(equipment)
+}
+
+fn check_refusal_names_whole_line(edit tracker: Tracker) {
+  var path_size = 0
+  { _ = tracker.issue("line {line_length}") } catch :not_isolated(path) { path_size = path.size }
+  if path_size != line_length + 2 { panic("the refusal should name the whole line") }
+}
+
+fn check_new_link_suspends_line(edit tracker: Tracker) {
+  tracker.refresh()
+  if tracker.open_permits().map(permit => tracker.is_active(permit)) != [false, true] {
+    panic("only the line's permit should be suspended")
+  }
+}
+
+// The new link leads through the grid, so the line's permit now holds the pump's breaker too.
+fn check_both_permits_hold_breaker(edit tracker: Tracker) {
+  var holders = List<Int>()
+  tracker.release_lock("breaker 0", "ana") catch :lock_in_use(_, numbers) { holders = numbers }
+  if holders != [1, 2] { panic("both permits should hold the breaker") }
+}
+
+// None of their points is verified, but the line's permit holds them all until it's closed.
+fn check_line_holds_spares(edit tracker: Tracker) {
+  var held = ""
+  { _ = tracker.hand_over("ana", "ben") } catch :lock_in_use(point, _) { held = point }
+  if held != "breaker 1" { panic("the line's permit should hold the spare locks") }
+}
+
+fn check_handover_takes_spares_off(edit tracker: Tracker) {
   if tracker.hand_over("ana", "ben").size != pump_count + 1
       or tracker.lock_tags("breaker 1") != ["ben"] {
     panic("the handover should cover every breaker and the valve, and take the spares off")
   }
+}
 
+fn check_releases_stay_quick(edit tracker: Tracker) {
   start = Clock.monotonic()
   for n in 1..pump_count {
     tracker.release_lock("breaker {n}", "ben")
     if Clock.monotonic() - start > 20s { panic("these releases shouldn't each search the plant") }
   }
+}
 
-  link_count = site.report.links.size
-  site.report = Report { parts: [], links: [] }
-  with Controllers = site { tracker.confirm_link_gone("line 1", "pump 1") }
+fn check_every_link_goes_missing(edit tracker: Tracker, link_count: Int) {
+  with Controllers = Site { report: Report { parts: [], links: [] } } {
+    tracker.confirm_link_gone("line 1", "pump 1")
+  }
+
   if tracker.missing_links().size != link_count - 1 { panic("every other link should be missing") }
 }
 
