@@ -15,13 +15,14 @@ import ./src/plant
 import ./src/records { Record, Stamp }
 import ./src/refusals
 import ./src/register { Register, Snapshot }
+import ./src/reports { is_described, is_reported_link, is_reported_source, is_union, merge }
 import ./src/saver { Saver }
 import ./src/serials
 
-pub type Kind = plant.Kind
-pub type Part = plant.Part
-pub type Link = plant.Link
-pub type Report = plant.Report
+pub type Kind = reports.Kind
+pub type Part = reports.Part
+pub type Link = reports.Link
+pub type Report = reports.Report
 pub type Refusal = refusals.Refusal
 pub type Entry = permits.Entry
 pub type Lock = register.Lock
@@ -83,7 +84,7 @@ pub unique type Tracker {
   // No report can take back a source that the last ones showed.
   claim every method except [record_dead] {
     every name: Text {
-      if plant.is_reported_source(old @reports, name) { @register.plant.is_source(name) }
+      if is_reported_source(old @reports, name) { @register.plant.is_source(name) }
     }
   }
 
@@ -142,14 +143,13 @@ pub fn Tracker.new(controllers: [Str]) -> Tracker fails Refusal uses Controllers
   claim if succeeds { result.has_read(result.reports) }
   claim if succeeds {
     every a: Text, b: Text {
-      result.register.plant.is_linked(a, b) == plant.is_reported_link(result.reports, a, b)
+      result.register.plant.is_linked(a, b) == is_reported_link(result.reports, a, b)
     }
   }
 
   claim if succeeds {
     every name: Text {
-      result.register.plant.known_sources.has(name)
-        == plant.is_reported_source(result.reports, name)
+      result.register.plant.known_sources.has(name) == is_reported_source(result.reports, name)
     }
   }
 
@@ -202,7 +202,7 @@ inline fn take_in(edit latest: Report, take answer: Controllers.read) {
   match take answer {
     :report(report) => latest = report
     // It may be incomplete, so it can't replace the last report, but a hazard in it is real.
-    :cut_short(:report(partial)) => latest = plant.merge(latest, partial)
+    :cut_short(:report(partial)) => latest = merge(latest, partial)
     :offline | :timed_out | :canceled | :malformed | :cut_short(:offline) => {}
   }
 }
@@ -214,9 +214,7 @@ pub fn Tracker.confirm_link_gone(edit self, from: Str, to: Str) fails Refusal us
 
   claim @has_read(old @reports)
   claim succeeds
-    == (all_answered()
-      and before.is_linked(from, to)
-      and not plant.is_reported_link(@reports, from, to))
+    == (all_answered() and before.is_linked(from, to) and not is_reported_link(@reports, from, to))
 
   // The reading comes first, and acts as any other does. Then just this one link is removed.
   claim any as_read: plant.Plant {
@@ -368,7 +366,7 @@ pub fn Tracker.record_live(edit self, part: Str) fails Refusal {
   claim succeeds
     == (@register.plant.is_point(part)
       or @register.plant.equipment.has(part)
-      or (@register.plant.has_link_at(part) and not plant.is_described(@reports, part)))
+      or (@register.plant.has_link_at(part) and not is_described(@reports, part)))
   claim if succeeds { not @is_verified(part) and @register.plant.is_source(part) }
   claim every name: Text {
     @register.plant.found_live.has(name)
@@ -378,7 +376,7 @@ pub fn Tracker.record_live(edit self, part: Str) fails Refusal {
   // Whatever the reports leave out, energy that's found on a linked part is never ignored.
   claim every other: Text {
     if @register.plant.is_linked(part, other) {
-      @register.plant.found_live.has(part) or plant.is_reported_source(@reports, part)
+      @register.plant.found_live.has(part) or is_reported_source(@reports, part)
     }
   }
 
@@ -510,7 +508,7 @@ spec fn Tracker.has_read(self, earlier: [Report]) -> Bool {
     and every i, call in Controllers.read.calls {
       match call.result {
         :report(report) => @reports[i] == report
-        :cut_short(:report(partial)) => plant.is_union(@reports[i], earlier[i], partial)
+        :cut_short(:report(partial)) => is_union(@reports[i], earlier[i], partial)
         else => @reports[i] == earlier[i]
       }
     }
@@ -519,7 +517,7 @@ spec fn Tracker.has_read(self, earlier: [Report]) -> Bool {
 spec fn has_taken_in(latest: Report, earlier: Report, answer: Controllers.read) -> Bool {
   match answer {
     :report(report) => latest == report
-    :cut_short(:report(partial)) => plant.is_union(latest, earlier, partial)
+    :cut_short(:report(partial)) => is_union(latest, earlier, partial)
     else => latest == earlier
   }
 }
@@ -537,5 +535,5 @@ spec fn Tracker.keeps_verified(self, earlier: Tracker, point: Str) -> Bool {
 
 // The part was a known source, or the latest reports show it as one.
 spec fn Tracker.has_seen_source(self, earlier: Tracker, name: Str) -> Bool {
-  earlier.register.plant.known_sources.has(name) or plant.is_reported_source(@reports, name)
+  earlier.register.plant.known_sources.has(name) or is_reported_source(@reports, name)
 }

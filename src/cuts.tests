@@ -1,4 +1,5 @@
-import ./plant { Link, Part, Report, chain, dead }
+import ./plant { chain, dead }
+import ./reports { Link, Report }
 
 // The grid feeds a pump by two routes, and the pump drains through an outlet.
 fn ring() -> Plant {

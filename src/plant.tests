@@ -1,3 +1,5 @@
+import ./reports { Kind, Part }
+
 pub fn dead(name: Str, kind: Kind) -> Part { Part { name, kind, is_energized: false } }
 
 // The links that join the names in a row.
@@ -39,9 +41,4 @@ test "a part is a source if nobody knows what it is" {
     plant_of([dead("disputed", :valve), dead("disputed", :equipment), dead("pump", :equipment)])
   expect plant.may_be_live("disputed") and plant.may_be_live("undescribed")
   expect not plant.may_be_live("pump")
-}
-
-test "merging a report again adds nothing" (last: Report, partial: Report) {
-  merged = merge(last, partial)
-  expect merge(merged, partial) == merged
 }

@@ -4,9 +4,10 @@
 import bytes { Bytes }
 import ./cuts
 import ./permits { Entry }
-import ./plant { Link, Plant, Report }
+import ./plant { Plant }
 import ./reach
 import ./refusals { Refusal }
+import ./reports { Link, Report, is_reported_link, is_reported_source, shows_link, sources_in }
 
 pub data Lock is Ordered { point: Text, tag: Text }
 
@@ -42,11 +43,11 @@ pub type Register {
 pub fn Register.new(reports: [Report]) -> Register {
   claim result.plant.reflects(reports) and result.plant.found_live.is_empty()
   claim every a: Text, b: Text {
-    result.plant.is_linked(a, b) == plant.is_reported_link(reports, a, b)
+    result.plant.is_linked(a, b) == is_reported_link(reports, a, b)
   }
 
   claim every name: Text {
-    result.plant.known_sources.has(name) == plant.is_reported_source(reports, name)
+    result.plant.known_sources.has(name) == is_reported_source(reports, name)
   }
 
   claim result.locks.is_empty() and result.verified.is_empty() and result.entries.is_empty()
@@ -67,7 +68,7 @@ pub Snapshot is Bytes
 
 // This is for a snapshot that was saved with no list of known sources.
 pub fn Snapshot.add_sources(edit self, reports: [Report]) {
-  @plant.known_sources.add_all(plant.sources_in(reports))
+  @plant.known_sources.add_all(sources_in(reports))
 }
 
 pub fn Snapshot.is_sound(self) -> Bool {
@@ -165,13 +166,12 @@ inline fn review(edit verified: Set<Text>, edit entries: List<Entry>, plant: Pla
 
 // Takes the latest reports, since a link that's still in one of them isn't gone.
 pub fn Register.confirm_link_gone(edit self, from: Str, to: Str, reports: [Report]) fails Refusal {
-  claim succeeds
-    == ((old @plant).is_linked(from, to) and not plant.is_reported_link(reports, from, to))
+  claim succeeds == ((old @plant).is_linked(from, to) and not is_reported_link(reports, from, to))
   claim if fails { identical(self, old self) }
   claim identical(self, Register { ..old self, plant: @plant })
   claim if succeeds { @plant.drops_link(old @plant, from, to) }
 
-  if plant.shows_link(reports, Link { from, to }) { fail :link_still_reported(from, to) }
+  if shows_link(reports, Link { from, to }) { fail :link_still_reported(from, to) }
   if not @plant.has_link_between(from, to) { fail :no_such_link(from, to) }
   @plant.remove_link(from, to)
 }

@@ -366,10 +366,10 @@ pub fn StoredTracker.confirm_link_gone(edit self, from: Str, to: Str) fails Refu
     == (@is_saved()
       and all_answered()
       and before.is_linked(from, to)
-      and not plant.is_reported_link(@tracker.reports, from, to))
+      and not is_reported_link(@tracker.reports, from, to))
   claim every a: Text, b: Text {
     @tracker.register.plant.is_linked(a, b)
-      == ((before.is_linked(a, b) or plant.is_reported_link(@tracker.reports, a, b))
+      == ((before.is_linked(a, b) or is_reported_link(@tracker.reports, a, b))
         and not (succeeds and ((a == from and b == to) or (a == to and b == from))))
   }
 

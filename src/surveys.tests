@@ -1,4 +1,5 @@
-import ./plant { Report, chain, dead }
+import ./plant { chain, dead }
+import ./reports { Report }
 
 test "one search doesn't clear other equipment in its zone, unless that has the same isolations" {
   parts = [dead("grid", :source), dead("main", :breaker), dead("feeder", :breaker)]
