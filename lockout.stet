@@ -366,7 +366,7 @@ pub fn Tracker.record_live(edit self, part: Str) fails Refusal {
   claim succeeds
     == (@register.plant.is_point(part)
       or @register.plant.equipment.has(part)
-      or (@register.plant.has_link_at(part) and not is_described(@reports, part)))
+      or (@register.plant.is_linked_to_any(part) and not is_described(@reports, part)))
   claim if succeeds { not @is_verified(part) and @register.plant.is_source(part) }
   claim every name: Text {
     @register.plant.found_live.has(name)

@@ -57,7 +57,7 @@ pub fn examine(plant: Plant, isolations: Set<Text>, equipment: Str) -> Finding {
     spec nearest_before = nearest
     if isolations.has(name) {
       nearest.add(name)
-    } else if plant.may_be_live(name) {
+    } else if plant.check_is_source(name) {
       return :open(path_back(plant, isolations, visits, equipment, at))
     } else if plant.neighbors.get(name) is some(neighbors) {
       prove every other in neighbors { linked.has(other) }

@@ -1,6 +1,11 @@
 // The graph of a plant, merged from what its controllers report and what its staff have found.
+//
+// Where both claims and code ask a question, `is_x` is the spec, and `check_is_x` is the code
+// that's proved to agree with it. Claims need the spec, since the names on a proof's path have no
+// largest size. A user's release can't prove a claim that passes one to code, though this project's
+// can.
 
-import ./reports { Link, Report, has_link, has_no_repeat, names_where }
+import ./reports { Link, Report, any_joins, has_no_repeat, names_where }
 import ./reports { is_reported_dead, is_reported_link, is_reported_point, is_reported_source }
 
 pub type Plant {
@@ -19,7 +24,7 @@ pub type Plant {
   // The parts that have been reported as sources, and haven't since been tested dead.
   pub known_sources: Set<Text> = Set(),
 }
-  claim every a: Text, b: Text { is_neighbor(@neighbors, a, b) == has_link(@links, a, b) }
+  claim every a: Text, b: Text { is_neighbor(@neighbors, a, b) == any_joins(@links, a, b) }
   claim has_no_repeat(@links)
 
 pub fn Plant.of(reports: [Report]) -> Plant {
@@ -55,7 +60,7 @@ pub fn Plant.memory(self) -> Memory {
 pub fn Plant.restore(memory: Memory, reports: [Report]) -> Plant {
   claim result.reflects(reports) and identical(result.found_live, memory.found_live)
   claim every a: Text, b: Text {
-    result.is_linked(a, b) == (has_link(memory.links, a, b) or is_reported_link(reports, a, b))
+    result.is_linked(a, b) == (any_joins(memory.links, a, b) or is_reported_link(reports, a, b))
   }
 
   claim every name: Text {
@@ -98,104 +103,6 @@ pub fn Plant.observe(edit self, reports: [Report]) {
   @energized = names_where(parts, part => part.kind == :source or part.is_energized)
   @known_sources.add_all(names_where(parts, part => part.kind == :source))
   add_links(edit @links, edit @neighbors, reports.flat_map(report => report.links))
-}
-
-// The links that count but are in none of the reports.
-pub fn Plant.missing_links(self, reports: [Report]) -> List<Link> {
-  claim @are_missing(result, reports)
-
-  reported = Set.of(reports.flat_map(report => report.links))
-  @links.filter(link => not reported.has(link) and not reported.has(link.reversed()))
-}
-
-pub fn Plant.remove_link(edit self, from: Str, to: Str) {
-  claim @drops_link(old self, from, to)
-
-  gone = Link { from, to }
-  @links.retain(link => link != gone and link != gone.reversed())
-  if edit @neighbors.get(from) is some(names) { _ = names.swap_remove(to) }
-  if edit @neighbors.get(to) is some(names) { _ = names.swap_remove(from) }
-}
-
-pub spec fn Plant.are_missing(self, links: [Link], reports: [Report]) -> Bool {
-  has_no_repeat(links) and every a: Text, b: Text {
-    has_link(links, a, b) == (@is_linked(a, b) and not is_reported_link(reports, a, b))
-  }
-}
-
-fn add_links(edit links: List<Link>, edit neighbors: Map<Text, Set<Text>>, reported: [Link]) {
-  proved require every a: Text, b: Text { is_neighbor(neighbors, a, b) == has_link(links, a, b) }
-  proved require has_no_repeat(links)
-  claim every a: Text, b: Text { is_neighbor(neighbors, a, b) == has_link(links, a, b) }
-  claim has_no_repeat(links)
-  claim every a: Text, b: Text {
-    is_neighbor(neighbors, a, b) == (is_neighbor(old neighbors, a, b) or has_link(reported, a, b))
-  }
-
-  for done, link in reported {
-    invariant every a: Text, b: Text { is_neighbor(neighbors, a, b) == has_link(links, a, b) }
-    invariant has_no_repeat(links)
-    invariant every a: Text, b: Text {
-      is_neighbor(neighbors, a, b)
-        == (is_neighbor(old neighbors, a, b) or any i in 0..done { reported[i].joins(a, b) })
-    }
-
-    if neighbors.get_or_insert(link.from, Set()).add(link.to) {
-      neighbors.get_or_insert(link.to, Set()).add(link.from)
-      links.push(link)
-    }
-  }
-}
-
-pub spec fn is_neighbor(neighbors: Map<Text, Set<Text>>, from: Str, to: Str) -> Bool {
-  neighbors.get(from) is some(names) and names.has(to)
-}
-
-// This and `is_source` have to be specs, since the names on a proof's path have no largest size. A
-// user's release can't prove a claim that passes one to code, though this project's can.
-pub spec fn Plant.is_linked(self, from: Str, to: Str) -> Bool { is_neighbor(@neighbors, from, to) }
-
-pub fn Plant.has_link_between(self, from: Str, to: Str) -> Bool {
-  claim result == @is_linked(from, to)
-
-  @neighbors.get(from) is some(names) and names.has(to)
-}
-
-pub fn Plant.is_point(self, name: Str) -> Bool { @points.has(name) and not @equipment.has(name) }
-
-pub fn Plant.has_link_at(self, name: Str) -> Bool {
-  claim result == any other: Text { @is_linked(name, other) }
-
-  names = @neighbors.get(name) else return false
-
-  // A set that isn't empty has a first name.
-  prove if not names.is_empty() { @is_linked(name, names.keys()[0]) }
-  not names.is_empty()
-}
-
-pub fn Plant.takes_dead_test(self, name: Str) -> Bool { @points.has(name) or @equipment.has(name) }
-
-// A part that has dropped out of the reports is known by its links, which a misspelled name lacks.
-pub fn Plant.takes_live_test(self, name: Str) -> Bool {
-  @points.has(name) or @equipment.has(name) or (@has_link_at(name) and not @energized.has(name))
-}
-
-// Whether energy may come from this part. That's assumed of a part that no controller describes,
-// or that's described both as a point and as equipment, since nobody knows what it is.
-pub spec fn Plant.is_source(self, name: Str) -> Bool {
-  @energized.has(name)
-    or @found_live.has(name)
-    or @known_sources.has(name)
-    or @points.has(name) == @equipment.has(name)
-}
-
-pub fn Plant.may_be_live(self, name: Str) -> Bool {
-  claim result == @is_source(name)
-
-  @energized.has(name)
-    or @found_live.has(name)
-    or @known_sources.has(name)
-    or @points.has(name) == @equipment.has(name)
 }
 
 // The plant has every link and source in the reports, and just the parts that they describe.
@@ -242,12 +149,35 @@ pub spec fn Plant.adds_sources(self, before: Plant, reports: [Report]) -> Bool {
   }
 }
 
-// The plant is as it was before, apart from the link between these two parts.
-pub spec fn Plant.drops_link(self, before: Plant, from: Str, to: Str) -> Bool {
-  identical(self, Plant { ..before, links: @links, neighbors: @neighbors })
-    and every a: Text, b: Text {
-      @is_linked(a, b) == (before.is_linked(a, b) and not Link { from, to }.joins(a, b))
-    }
+// Its parts, and the tests on them.
+
+pub fn Plant.is_point(self, name: Str) -> Bool { @points.has(name) and not @equipment.has(name) }
+
+// Whether energy may come from this part. That's assumed of a part that no controller describes,
+// or that's described both as a point and as equipment, since nobody knows what it is.
+pub spec fn Plant.is_source(self, name: Str) -> Bool {
+  @energized.has(name)
+    or @found_live.has(name)
+    or @known_sources.has(name)
+    or @points.has(name) == @equipment.has(name)
+}
+
+pub fn Plant.check_is_source(self, name: Str) -> Bool {
+  claim result == @is_source(name)
+
+  @energized.has(name)
+    or @found_live.has(name)
+    or @known_sources.has(name)
+    or @points.has(name) == @equipment.has(name)
+}
+
+pub fn Plant.takes_dead_test(self, name: Str) -> Bool { @points.has(name) or @equipment.has(name) }
+
+// A part that has dropped out of the reports is known by its links, which a misspelled name lacks.
+pub fn Plant.takes_live_test(self, name: Str) -> Bool {
+  @points.has(name)
+    or @equipment.has(name)
+    or (@is_linked_to_any(name) and not @energized.has(name))
 }
 
 // The plant is as it was before, apart from the result of a test on this part.
@@ -266,4 +196,84 @@ pub spec fn Plant.records_test(self, before: Plant, part: Str, is_live: Bool) ->
 // It's the same as the other, apart from what a test can change.
 pub spec fn Plant.differs_only_in_tests(self, other: Plant) -> Bool {
   identical(self, Plant { ..other, found_live: @found_live, known_sources: @known_sources })
+}
+
+// Its links.
+
+pub spec fn Plant.is_linked(self, from: Str, to: Str) -> Bool { is_neighbor(@neighbors, from, to) }
+
+pub fn Plant.check_is_linked(self, from: Str, to: Str) -> Bool {
+  claim result == @is_linked(from, to)
+
+  @neighbors.get(from) is some(names) and names.has(to)
+}
+
+pub fn Plant.is_linked_to_any(self, name: Str) -> Bool {
+  claim result == any other: Text { @is_linked(name, other) }
+
+  names = @neighbors.get(name) else return false
+
+  // A set that isn't empty has a first name.
+  prove if not names.is_empty() { @is_linked(name, names.keys()[0]) }
+  not names.is_empty()
+}
+
+// The links that count but are in none of the reports.
+pub fn Plant.missing_links(self, reports: [Report]) -> List<Link> {
+  claim @are_missing(result, reports)
+
+  reported = Set.of(reports.flat_map(report => report.links))
+  @links.filter(link => not reported.has(link) and not reported.has(link.reversed()))
+}
+
+pub spec fn Plant.are_missing(self, links: [Link], reports: [Report]) -> Bool {
+  has_no_repeat(links) and every a: Text, b: Text {
+    any_joins(links, a, b) == (@is_linked(a, b) and not is_reported_link(reports, a, b))
+  }
+}
+
+pub fn Plant.remove_link(edit self, from: Str, to: Str) {
+  claim @drops_link(old self, from, to)
+
+  gone = Link { from, to }
+  @links.retain(link => link != gone and link != gone.reversed())
+  if edit @neighbors.get(from) is some(names) { _ = names.swap_remove(to) }
+  if edit @neighbors.get(to) is some(names) { _ = names.swap_remove(from) }
+}
+
+// The plant is as it was before, apart from the link between these two parts.
+pub spec fn Plant.drops_link(self, before: Plant, from: Str, to: Str) -> Bool {
+  identical(self, Plant { ..before, links: @links, neighbors: @neighbors })
+    and every a: Text, b: Text {
+      @is_linked(a, b) == (before.is_linked(a, b) and not Link { from, to }.joins(a, b))
+    }
+}
+
+fn add_links(edit links: List<Link>, edit neighbors: Map<Text, Set<Text>>, reported: [Link]) {
+  proved require every a: Text, b: Text { is_neighbor(neighbors, a, b) == any_joins(links, a, b) }
+  proved require has_no_repeat(links)
+  claim every a: Text, b: Text { is_neighbor(neighbors, a, b) == any_joins(links, a, b) }
+  claim has_no_repeat(links)
+  claim every a: Text, b: Text {
+    is_neighbor(neighbors, a, b) == (is_neighbor(old neighbors, a, b) or any_joins(reported, a, b))
+  }
+
+  for done, link in reported {
+    invariant every a: Text, b: Text { is_neighbor(neighbors, a, b) == any_joins(links, a, b) }
+    invariant has_no_repeat(links)
+    invariant every a: Text, b: Text {
+      is_neighbor(neighbors, a, b)
+        == (is_neighbor(old neighbors, a, b) or any i in 0..done { reported[i].joins(a, b) })
+    }
+
+    if neighbors.get_or_insert(link.from, Set()).add(link.to) {
+      neighbors.get_or_insert(link.to, Set()).add(link.from)
+      links.push(link)
+    }
+  }
+}
+
+// This is `is_linked`, for where there's only the field and no whole plant.
+spec fn is_neighbor(neighbors: Map<Text, Set<Text>>, from: Str, to: Str) -> Bool {
+  neighbors.get(from) is some(names) and names.has(to)
 }

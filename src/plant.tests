@@ -17,28 +17,29 @@ test "a link joins the parts of two controllers, in both directions" {
     Report { parts: [dead("pump", :equipment), dead("fan", :equipment)], links: [] },
   ])
 
-  expect plant.has_link_between("breaker", "pump") and plant.has_link_between("pump", "breaker")
-  expect not plant.has_link_between("pump", "fan")
+  expect plant.check_is_linked("breaker", "pump") and plant.check_is_linked("pump", "breaker")
+  expect not plant.check_is_linked("pump", "fan")
 }
 
 test "breakers, valves and vents are isolation points" {
   plant = plant_of([dead("point", each(Kind.breaker, Kind.valve, Kind.vent))])
-  expect plant.points.has("point") and not plant.may_be_live("point")
+  expect plant.points.has("point") and not plant.check_is_source("point")
 }
 
 test "a source is one even while it's switched off" {
-  expect plant_of([dead("generator", :source)]).may_be_live("generator")
+  expect plant_of([dead("generator", :source)]).check_is_source("generator")
 }
 
 test "a part is a source if any controller says that it's energized" {
   quiet = dead("part", each(Kind.all))
   live = Part { ..quiet, is_energized: true }
-  expect plant_of([quiet, live]).may_be_live("part") and plant_of([live, quiet]).may_be_live("part")
+  expect plant_of([quiet, live]).check_is_source("part")
+    and plant_of([live, quiet]).check_is_source("part")
 }
 
 test "a part is a source if nobody knows what it is" {
   plant =
     plant_of([dead("disputed", :valve), dead("disputed", :equipment), dead("pump", :equipment)])
-  expect plant.may_be_live("disputed") and plant.may_be_live("undescribed")
-  expect not plant.may_be_live("pump")
+  expect plant.check_is_source("disputed") and plant.check_is_source("undescribed")
+  expect not plant.check_is_source("pump")
 }

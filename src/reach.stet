@@ -2,7 +2,7 @@
 // paths, it carries on through sources.
 
 import ./cuts
-import ./plant { Plant, is_neighbor }
+import ./plant { Plant }
 
 // The starts, and all that can be reached from them, up to and including the nearest isolations.
 pub fn parts_near(plant: Plant, isolations: Set<Text>, starts: Set<Text>) -> Set<Text> {
@@ -98,8 +98,7 @@ spec fn leads(route: Route, plant: Plant, isolations: Set<Text>, start: Str, end
 
 spec fn is_route(plant: Plant, isolations: Set<Text>, start: Str, route: [Text]) -> Bool {
   route.size > 0 and route[0] == start and every i in 1..route.size {
-    is_neighbor(plant.neighbors, route[i - 1], route[i])
-      and can_pass(isolations, start, route[i - 1])
+    plant.is_linked(route[i - 1], route[i]) and can_pass(isolations, start, route[i - 1])
   }
 }
 
@@ -201,7 +200,7 @@ proof fn route_leads_back(
     )
   } else {
     route_leads_back(plant, isolations, start, route, step - 1)
-    prove is_neighbor(plant.neighbors, route[step], route[step - 1])
+    prove plant.is_linked(route[step], route[step - 1])
     prove every back: Route {
       if leads(back, plant, isolations, route[step - 1], start) {
         leads(Route { names: [route[step]] + back.names }, plant, isolations, route[step], start)

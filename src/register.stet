@@ -7,7 +7,9 @@ import ./permits { Entry }
 import ./plant { Plant }
 import ./reach
 import ./refusals { Refusal }
-import ./reports { Link, Report, is_reported_link, is_reported_source, shows_link, sources_in }
+import ./reports {
+  Report, is_reported_link, is_reported_source, check_is_reported_link, sources_in,
+}
 
 pub data Lock is Ordered { point: Text, tag: Text }
 
@@ -160,7 +162,7 @@ pub fn Register.observe(edit self, reports: [Report]) {
 
 // Takes away each verification and each permit that the plant no longer bears out.
 inline fn review(edit verified: Set<Text>, edit entries: List<Entry>, plant: Plant) {
-  verified.retain(point => plant.is_point(point) and not plant.may_be_live(point))
+  verified.retain(point => plant.is_point(point) and not plant.check_is_source(point))
   permits.suspend_unprotected(edit entries, plant, verified)
 }
 
@@ -171,8 +173,8 @@ pub fn Register.confirm_link_gone(edit self, from: Str, to: Str, reports: [Repor
   claim identical(self, Register { ..old self, plant: @plant })
   claim if succeeds { @plant.drops_link(old @plant, from, to) }
 
-  if shows_link(reports, Link { from, to }) { fail :link_still_reported(from, to) }
-  if not @plant.has_link_between(from, to) { fail :no_such_link(from, to) }
+  if check_is_reported_link(reports, from, to) { fail :link_still_reported(from, to) }
+  if not @plant.check_is_linked(from, to) { fail :no_such_link(from, to) }
   @plant.remove_link(from, to)
 }
 

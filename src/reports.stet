@@ -1,4 +1,5 @@
-// What controllers report, and what can be told from their reports alone.
+// What controllers report, and what can be told from their reports alone. As in plant.stet,
+// `check_is_x` is the code for the spec `is_x`.
 
 pub type Kind = source | breaker | valve | vent | equipment
 
@@ -78,19 +79,20 @@ internal fn names_where(parts: [Part], matches: pure fn(Part) -> Bool) -> Set<Te
 
 // What they say of a link.
 
+// Some report has a link between the two, either way round.
 pub spec fn is_reported_link(reports: [Report], a: Str, b: Str) -> Bool {
-  has_link(reports.flat_map(report => report.links), a, b)
+  any_joins(reports.flat_map(report => report.links), a, b)
 }
 
-// Whether any of the reports has this link, either way round.
-pub fn shows_link(reports: [Report], link: Link) -> Bool {
-  claim result == is_reported_link(reports, link.from, link.to)
+pub fn check_is_reported_link(reports: [Report], from: Str, to: Str) -> Bool {
+  claim result == is_reported_link(reports, from, to)
 
+  link = Link { from, to }
   links = reports.flat_map(report => report.links)
   links.has(link) or links.has(link.reversed())
 }
 
-internal spec fn has_link(links: [Link], a: Str, b: Str) -> Bool {
+internal spec fn any_joins(links: [Link], a: Str, b: Str) -> Bool {
   any link in links { link.joins(a, b) }
 }
 
