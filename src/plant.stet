@@ -5,8 +5,10 @@
 // largest size. A user's release can't prove a claim that passes one to code, though this project's
 // can.
 
-import ./reports { Link, Report, any_joins, has_no_repeat, names_where }
-import ./reports { is_reported_dead, is_reported_link, is_reported_point, is_reported_source }
+import ./reports { Link, Report, any_joins, has_no_repeat, names_where, sources_in }
+import ./reports {
+  is_described, is_reported_dead, is_reported_link, is_reported_point, is_reported_source,
+}
 
 pub type Plant {
   pub readonly points: Set<Text> = Set(),
@@ -90,7 +92,8 @@ pub fn Plant.observe(edit self, reports: [Report]) {
     if part.kind == :source or part.is_energized { @is_source(part.name) }
   }
 
-  // The other claims are worded in terms of these two, so they're tied to the reports here.
+  // The other claims are worded in terms of these, so they're tied to the reports here.
+  claim every name: Text { @is_left_out(name) == not is_described(reports, name) }
   claim every name: Text { @is_point(name) == is_reported_point(reports, name) }
   claim every name: Text {
     @is_source(name)
@@ -101,7 +104,7 @@ pub fn Plant.observe(edit self, reports: [Report]) {
   @points = names_where(parts, part => part.kind is :breaker | :valve | :vent)
   @equipment = names_where(parts, part => part.kind == :equipment)
   @energized = names_where(parts, part => part.kind == :source or part.is_energized)
-  @known_sources.add_all(names_where(parts, part => part.kind == :source))
+  @known_sources.add_all(sources_in(parts))
   add_links(edit @links, edit @neighbors, reports.flat_map(report => report.links))
 }
 
@@ -175,9 +178,13 @@ pub fn Plant.takes_dead_test(self, name: Str) -> Bool { @points.has(name) or @eq
 
 // A part that has dropped out of the reports is known by its links, which a misspelled name lacks.
 pub fn Plant.takes_live_test(self, name: Str) -> Bool {
-  @points.has(name)
-    or @equipment.has(name)
-    or (@is_linked_to_any(name) and not @energized.has(name))
+  @points.has(name) or @equipment.has(name) or (@is_linked_to_any(name) and @is_left_out(name))
+}
+
+// No latest report describes the part. A part that's reported as a source is always in `energized`,
+// even while it's switched off, so these three sets have every part that's described.
+fn Plant.is_left_out(self, name: Str) -> Bool {
+  not (@points.has(name) or @equipment.has(name) or @energized.has(name))
 }
 
 // The plant is as it was before, apart from the result of a test on this part.

@@ -70,7 +70,7 @@ pub Snapshot is Bytes
 
 // This is for a snapshot that was saved with no list of known sources.
 pub fn Snapshot.add_sources(edit self, reports: [Report]) {
-  @plant.known_sources.add_all(sources_in(reports))
+  @plant.known_sources.add_all(sources_in(reports.flat_map(report => report.parts)))
 }
 
 pub fn Snapshot.is_sound(self) -> Bool {

@@ -44,9 +44,7 @@ pub spec fn is_reported_source(reports: [Report], name: Str) -> Bool {
   }
 }
 
-pub fn sources_in(reports: [Report]) -> Set<Text> {
-  names_where(reports.flat_map(report => report.parts), part => part.kind == :source)
-}
+pub fn sources_in(parts: [Part]) -> Set<Text> { names_where(parts, part => part.kind == :source) }
 
 // Some controller calls it a breaker, a valve or a vent, and none calls it equipment.
 internal spec fn is_reported_point(reports: [Report], name: Str) -> Bool {
