@@ -10,6 +10,7 @@ part src/stored
 import bytes { Bytes }
 import uuid { Uuid }
 import ./src/cuts
+import ./src/locks
 import ./src/permits
 import ./src/plant
 import ./src/records { Record, Stamp }
@@ -25,7 +26,7 @@ pub type Link = reports.Link
 pub type Report = reports.Report
 pub type Refusal = refusals.Refusal
 pub type Entry = permits.Entry
-pub type Lock = register.Lock
+pub type Lock = locks.Lock
 pub type Suspension = permits.Suspension
 
 // Only a tracker can make a permit. Holding one shows that it was issued, and not that it's still
@@ -155,7 +156,7 @@ pub fn Tracker.new(controllers: [Str]) -> Tracker fails Refusal uses Controllers
 
   claim if succeeds {
     result.register.entries.is_empty()
-      and result.register.locks.is_empty()
+      and result.register.locks.by_point.is_empty()
       and result.register.plant.found_live.is_empty()
   }
 
@@ -289,7 +290,7 @@ pub fn Tracker.hand_over(edit self, outgoing: Str, incoming: Str) -> List<Text> 
 
   claim succeeds == before.can_hand_over(outgoing, incoming)
   claim if succeeds { @register.has_handed_over(before, outgoing, incoming) }
-  claim if succeeds { before.are_points_of(result, outgoing) }
+  claim if succeeds { before.locks.are_points_of(result, outgoing) }
 
   // It's whole or nothing, and changes only whose the locks are.
   claim if fails { identical(@register, before) }
@@ -475,7 +476,7 @@ pub fn Tracker.is_verified(self, point: Str) -> Bool { @register.verified.has(po
 pub fn Tracker.lock_tags(self, point: Str) -> List<Text> {
   claim every tag: Text { result.has(tag) == @register.is_locked_by(point, tag) }
 
-  if @register.locks.get(point) is some(tags) { tags.keys() } else { [] }
+  @register.locks.tags_on(point)
 }
 
 // Every lock, sorted by point and then tag, even on a part that's no longer reported.
@@ -486,7 +487,7 @@ pub fn Tracker.locks(self) -> List<Lock> uses nothing {
 
   claim result.is_sorted()
 
-  @register.list_locks().sorted()
+  @register.locks.list().sorted()
 }
 
 // Every part whose latest test was live, sorted by name, even if it's no longer reported.

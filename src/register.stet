@@ -3,6 +3,7 @@
 
 import bytes { Bytes }
 import ./cuts
+import ./locks { Locks }
 import ./permits { Entry }
 import ./plant { Plant }
 import ./reach
@@ -11,11 +12,9 @@ import ./reports {
   Report, is_reported_link, is_reported_source, check_is_reported_link, sources_in,
 }
 
-pub data Lock is Ordered { point: Text, tag: Text }
-
 pub type Register {
   pub readonly plant: Plant,
-  pub readonly locks: Map<Text, Set<Text>> = Map(),  // The tags of the locks on each point.
+  pub readonly locks: Locks = Locks(),
   pub readonly verified: Set<Text> = Set(),
   pub readonly entries: List<Entry> = [],  // The open permits, oldest first.
   pub readonly last_number: Int = 0,
@@ -27,7 +26,7 @@ pub type Register {
 
   // Each point that an open permit relies on is locked, even if the permit is suspended.
   claim every entry in @entries {
-    every point in entry.points { has_lock(@locks, point) }
+    every point in entry.points { @locks.has_lock(point) }
   }
 
   // No number is used twice.
@@ -37,7 +36,7 @@ pub type Register {
 
   // A verified point is locked, and nothing says that it has energy.
   claim every point in @verified {
-    has_lock(@locks, point) and @plant.is_point(point) and not @plant.is_source(point)
+    @locks.has_lock(point) and @plant.is_point(point) and not @plant.is_source(point)
   }
 
   claim every method { @follows(old self) }
@@ -52,7 +51,9 @@ pub fn Register.new(reports: [Report]) -> Register {
     result.plant.known_sources.has(name) == is_reported_source(reports, name)
   }
 
-  claim result.locks.is_empty() and result.verified.is_empty() and result.entries.is_empty()
+  claim result.locks.by_point.is_empty()
+    and result.verified.is_empty()
+    and result.entries.is_empty()
 
   Register { plant: Plant.of(reports) }
 }
@@ -82,12 +83,12 @@ pub fn Snapshot.is_sound(self) -> Bool {
     if entry.number > @last_number { return false }
     if at > 0 and @entries[at - 1].number >= entry.number { return false }
     for point in entry.points {
-      if not has_lock(@locks, point) { return false }
+      if not @has_lock(point) { return false }
     }
   }
 
   for point in @verified {
-    if not has_lock(@locks, point) { return false }
+    if not @has_lock(point) { return false }
   }
 
   true
@@ -96,14 +97,18 @@ pub fn Snapshot.is_sound(self) -> Bool {
 // These are the rules of a register that a reading doesn't restore.
 pub spec fn Snapshot.keeps_rules(self) -> Bool {
   (every i in 0..@entries.size { @has_sound_entry(i) })
-    and every point in @verified { has_lock(@locks, point) }
+    and every point in @verified { @has_lock(point) }
 }
 
 spec fn Snapshot.has_sound_entry(self, at: Int) -> Bool {
   @entries.get(at) is some(entry)
     and entry.number <= @last_number
     and (every j in 0..at { @entries[j].number < entry.number })
-    and every point in entry.points { has_lock(@locks, point) }
+    and every point in entry.points { @has_lock(point) }
+}
+
+fn Snapshot.has_lock(self, point: Str) -> Bool {
+  @locks.get(point) is some(tags) and not tags.is_empty()
 }
 
 pub fn Register.snapshot(self) -> Snapshot {
@@ -111,7 +116,7 @@ pub fn Register.snapshot(self) -> Snapshot {
 
   Snapshot {
     plant: @plant.memory(),
-    locks: @locks,
+    locks: @locks.by_point,
     verified: @verified,
     entries: @entries,
     last_number: @last_number,
@@ -136,7 +141,7 @@ pub fn Register.restore(saved: Snapshot, reports: [Report]) -> Register {
 
   Register {
     plant: restored,
-    locks: saved.locks,
+    locks: Locks(saved.locks),
     verified,
     entries,
     last_number: saved.last_number,
@@ -190,12 +195,12 @@ pub fn Register.apply_lock(edit self, point: Str, tag: Str) fails Refusal {
 
   if not @plant.is_point(point) { fail :not_a_point(point) }
   if @is_locked_by(point, tag) { fail :tag_in_use(point, tag) }
-  @locks.get_or_insert(point, Set()).add(tag)
+  @locks.add(point, tag)
 }
 
 pub fn Register.record_dead(edit self, part: Str) fails Refusal {
   claim succeeds
-    == ((@plant.equipment.has(part) or (@plant.is_point(part) and has_lock(@locks, part)))
+    == ((@plant.equipment.has(part) or (@plant.is_point(part) and @locks.has_lock(part)))
       and not @plant.energized.has(part))
   claim if fails { identical(self, old self) }
   claim identical(self, Register { ..old self, plant: @plant, verified: @verified })
@@ -207,7 +212,7 @@ pub fn Register.record_dead(edit self, part: Str) fails Refusal {
   }
 
   if not @plant.takes_dead_test(part) { fail :not_a_point(part) }
-  if @plant.is_point(part) and not has_lock(@locks, part) { fail :not_locked(part) }
+  if @plant.is_point(part) and not @locks.has_lock(part) { fail :not_locked(part) }
   if @plant.energized.has(part) { fail :still_energized(part) }
   _ = @plant.found_live.swap_remove(part)
   _ = @plant.known_sources.swap_remove(part)
@@ -248,7 +253,7 @@ pub fn Register.release_lock(edit self, point: Str, tag: Str) fails Refusal {
   }
 
   claim every name: Text {
-    @verified.has(name) == ((old @verified).has(name) and has_lock(@locks, name))
+    @verified.has(name) == ((old @verified).has(name) and @locks.has_lock(name))
   }
 
   claim every entry in @entries {
@@ -259,8 +264,8 @@ pub fn Register.release_lock(edit self, point: Str, tag: Str) fails Refusal {
   holders = permits.holders(@entries, point, @plant, @verified)
   if not holders.is_empty() { fail :lock_in_use(point, holders) }
 
-  _ = @locks[point].swap_remove(tag)
-  if not has_lock(@locks, point) { _ = @verified.swap_remove(point) }
+  @locks.remove(point, tag)
+  if not @locks.has_lock(point) { _ = @verified.swap_remove(point) }
 
   // An active permit's own points cut every path, and a suspended one holds the last on each.
   prove every entry in @entries {
@@ -291,10 +296,10 @@ pub fn Register.hand_over(edit self, outgoing: Str, incoming: Str) -> List<Text>
   claim if fails { identical(self, old self) }
   claim @differs_only_in_tags(old self)
   claim if succeeds { @has_handed_over(old self, outgoing, incoming) }
-  claim if succeeds { (old self).are_points_of(result, outgoing) }
+  claim if succeeds { (old @locks).are_points_of(result, outgoing) }
 
   if outgoing == incoming { fail :same_tag(outgoing) }
-  points = @points_of(outgoing)
+  points = @locks.points_of(outgoing)
   if points.is_empty() { fail :no_locks(outgoing) }
 
   // A spare lock comes off, and a permit holds it like any other.
@@ -306,7 +311,7 @@ pub fn Register.hand_over(edit self, outgoing: Str, incoming: Str) -> List<Text>
     }
   }
 
-  retag(edit @locks, points, outgoing, incoming)
+  @locks.retag(points, outgoing, incoming)
 
   // A point that had the outgoing tag is now locked by the incoming one.
   prove @has_handed_over(old self, outgoing, incoming)
@@ -315,45 +320,6 @@ pub fn Register.hand_over(edit self, outgoing: Str, incoming: Str) -> List<Text>
   }
 
   points
-}
-
-fn Register.points_of(self, tag: Str) -> List<Text> {
-  claim @are_points_of(result, tag)
-
-  points = @locks.keys().filter(point => @is_locked_by(point, tag))
-  prove points.all_distinct(point => point)
-  points.sorted()
-}
-
-fn retag(edit locks: Map<Text, Set<Text>>, points: [Text], outgoing: Str, incoming: Str) {
-  proved require every point in points { locks.has(point) }
-  claim is_retagged(locks, old locks, points, outgoing, incoming)
-
-  for at, point in points {
-    invariant every other in points { locks.has(other) }
-    invariant is_retagged(locks, old locks, points[..at], outgoing, incoming)
-
-    edit tags = locks[point]
-    _ = tags.swap_remove(outgoing)
-    tags.add(incoming)
-  }
-}
-
-spec fn is_retagged(
-  after: Map<Text, Set<Text>>,
-  before: Map<Text, Set<Text>>,
-  points: [Text],
-  outgoing: Str,
-  incoming: Str,
-) -> Bool {
-  every point: Text, tag: Text {
-    (after.get(point) is some(tags) and tags.has(tag))
-      == if points.has(point) and (tag == incoming or tag == outgoing) {
-        tag == incoming
-      } else {
-        before.get(point) is some(earlier) and earlier.has(tag)
-      }
-  }
 }
 
 // Returns the new permit's number.
@@ -396,24 +362,7 @@ pub fn Register.entry(self, number: Int) -> read Entry? {
   @entries.first_where(entry => entry.number == number)
 }
 
-pub fn Register.is_locked_by(self, point: Str, tag: Str) -> Bool {
-  @locks.get(point) is some(tags) and tags.has(tag)
-}
-
-pub fn Register.list_locks(self) -> List<Lock> {
-  claim every lock: Lock { result.has(lock) == @is_locked_by(lock.point, lock.tag) }
-
-  var list = List<Lock>()
-  for point, tags in @locks {
-    invariant every lock: Lock {
-      list.has(lock) == (@is_locked_by(lock.point, lock.tag) and not _rest.has(lock.point))
-    }
-
-    list.append(tags.keys().map(tag => Lock { point, tag }))
-  }
-
-  list
-}
+pub fn Register.is_locked_by(self, point: Str, tag: Str) -> Bool { @locks.is_locked_by(point, tag) }
 
 pub spec fn Register.is_locked(self, point: Str) -> Bool {
   any tag: Text { @is_locked_by(point, tag) }
@@ -467,20 +416,6 @@ pub spec fn Register.has_handed_over(
 pub spec fn Register.differs_only_in_tags(self, earlier: Register) -> Bool {
   identical(self, Register { ..earlier, locks: @locks })
     and every point: Text { @is_locked(point) == earlier.is_locked(point) }
-}
-
-// They're just the points that have a lock with this tag, once each and sorted by name.
-pub spec fn Register.are_points_of(self, points: [Text], tag: Str) -> Bool {
-  (every point: Text { points.has(point) == @is_locked_by(point, tag) })
-    and every i in 1..points.size { points[i - 1] < points[i] }
-}
-
-fn has_lock(locks: Map<Text, Set<Text>>, point: Str) -> Bool {
-  claim result == any tag: Text { locks.get(point) is some(tags) and tags.has(tag) }
-
-  // A set that isn't empty has a first tag.
-  prove if locks.get(point) is some(tags) and not tags.is_empty() { tags.has(tags.keys()[0]) }
-  locks.get(point) is some(tags) and not tags.is_empty()
 }
 
 // A permit's equipment and points never change, and one that's suspended or closed stays so.
@@ -556,7 +491,7 @@ pub spec fn Snapshot.is_of(self, register: Register) -> Bool {
     and @plant.neighbors == register.plant.neighbors
     and @plant.found_live == register.plant.found_live
     and @plant.known_sources == register.plant.known_sources
-    and @locks == register.locks
+    and @locks == register.locks.by_point
     and @verified == register.verified
     and @entries == register.entries
     and @last_number == register.last_number
@@ -568,6 +503,6 @@ pub proof fn equal_snapshots_are_of_the_same(a: Snapshot, b: Snapshot, register:
   claim a.is_of(register)
 
   prove a.plant.neighbors == register.plant.neighbors
-  prove a.locks == register.locks
+  prove a.locks == register.locks.by_point
   prove a.entries == register.entries
 }

@@ -314,7 +314,7 @@ pub fn StoredTracker.hand_over(edit self, outgoing: Str, incoming: Str) -> List<
     @tracker.register.has_handed_over(before, outgoing, incoming)
   }
 
-  claim if succeeds { before.are_points_of(result, outgoing) }
+  claim if succeeds { before.locks.are_points_of(result, outgoing) }
 
   // Saved or not, it's whole or nothing, and changes no permit.
   claim if fails { identical(@tracker.register.locks, before.locks) }
