@@ -7,15 +7,16 @@ must only panic explicitly
 
 part src/stored
 
-import bytes { Bytes }
+import bytes
 import uuid { Uuid }
+import ./src/contents { Contents, Snapshot, equal_snapshots_are_of_the_same }
 import ./src/cuts
 import ./src/locks
 import ./src/permits
 import ./src/plant
 import ./src/records { Record, Stamp }
 import ./src/refusals
-import ./src/register { Register, Snapshot }
+import ./src/register { Register }
 import ./src/reports { is_described, is_reported_link, is_reported_source, is_union, merge }
 import ./src/saver { Saver }
 import ./src/serials

@@ -41,45 +41,17 @@ pub fn Plant.of(reports: [Report]) -> Plant {
   plant
 }
 
-// All that a plant knows and that the latest reports may not say.
-pub data Memory {
-  links: List<Link>,
-  neighbors: Map<Text, Set<Text>>,
-  found_live: Set<Text>,
-  known_sources: Set<Text> = Set(),  // A record of version 1 has none.
-}
+// A plant that has these links, and knows nothing else. The order of a part's neighbors decides
+// which path a refusal names. Removing a link changes that order, so the links alone don't give it.
+pub fn Plant.of_links(links: [Link], neighbors: Map<Text, Set<Text>>) -> Plant {
+  claim every a: Text, b: Text { result.is_linked(a, b) == any_joins(links, a, b) }
 
-pub fn Plant.memory(self) -> Memory {
-  Memory {
-    links: @links,
-    neighbors: @neighbors,
-    found_live: @found_live,
-    known_sources: @known_sources,
-  }
-}
-
-// Carries on from what a plant knew, and takes in the latest report of every controller.
-pub fn Plant.restore(memory: Memory, reports: [Report]) -> Plant {
-  claim result.reflects(reports) and identical(result.found_live, memory.found_live)
-  claim every a: Text, b: Text {
-    result.is_linked(a, b) == (any_joins(memory.links, a, b) or is_reported_link(reports, a, b))
-  }
-
-  claim every name: Text {
-    result.known_sources.has(name)
-      == (memory.known_sources.has(name) or is_reported_source(reports, name))
-  }
-
-  var plant = Plant { found_live: memory.found_live, known_sources: memory.known_sources }
-  add_links(edit plant.links, edit plant.neighbors, memory.links)
-
-  // The order of a part's neighbors decides which path a refusal names. Removing a link changes
-  // that order, so the links alone don't give it.
-  for name, in_order in memory.neighbors {
+  var plant = Plant {}
+  add_links(edit plant.links, edit plant.neighbors, links)
+  for name, in_order in neighbors {
     if plant.neighbors.get(name) == in_order { plant.neighbors[name] = in_order }
   }
 
-  plant.observe(reports)
   plant
 }
 

@@ -1,16 +1,13 @@
 // The record of a plant's locks, tests and permits, and the rules for changing it. It uses no
 // ports.
 
-import bytes { Bytes }
 import ./cuts
 import ./locks { Locks }
 import ./permits { Entry }
 import ./plant { Plant }
 import ./reach
 import ./refusals { Refusal }
-import ./reports {
-  Report, is_reported_link, is_reported_source, check_is_reported_link, sources_in,
-}
+import ./reports { Report, is_reported_link, is_reported_source, check_is_reported_link }
 
 pub type Register {
   pub readonly plant: Plant,
@@ -58,94 +55,33 @@ pub fn Register.new(reports: [Report]) -> Register {
   Register { plant: Plant.of(reports) }
 }
 
-// What's saved of a register.
-pub type Snapshot {
-  plant: plant.Memory,
-  locks: Map<Text, Set<Text>>,
-  verified: Set<Text>,
-  entries: List<Entry>,
+// Carries on from what an earlier register recorded, less what the plant no longer bears out.
+pub fn Register.restore(
+  take plant: Plant,
+  take locks: Locks,
+  take verified: Set<Text>,
+  take entries: List<Entry>,
   last_number: Int,
-}
-
-pub Snapshot is Bytes
-
-// This is for a snapshot that was saved with no list of known sources.
-pub fn Snapshot.add_sources(edit self, reports: [Report]) {
-  @plant.known_sources.add_all(sources_in(reports.flat_map(report => report.parts)))
-}
-
-pub fn Snapshot.is_sound(self) -> Bool {
-  claim result == @keeps_rules()
-
-  for at, entry in @entries {
-    invariant every i in 0..at { @has_sound_entry(i) }
-
-    if entry.number > @last_number { return false }
-    if at > 0 and @entries[at - 1].number >= entry.number { return false }
-    for point in entry.points {
-      if not @has_lock(point) { return false }
-    }
+) -> Register {
+  proved require every i, entry in entries {
+    entry.number <= last_number and every j in 0..i { entries[j].number < entry.number }
   }
 
-  for point in @verified {
-    if not @has_lock(point) { return false }
+  proved require every entry in entries {
+    every point in entry.points { locks.has_lock(point) }
   }
 
-  true
-}
-
-// These are the rules of a register that a reading doesn't restore.
-pub spec fn Snapshot.keeps_rules(self) -> Bool {
-  (every i in 0..@entries.size { @has_sound_entry(i) })
-    and every point in @verified { @has_lock(point) }
-}
-
-spec fn Snapshot.has_sound_entry(self, at: Int) -> Bool {
-  @entries.get(at) is some(entry)
-    and entry.number <= @last_number
-    and (every j in 0..at { @entries[j].number < entry.number })
-    and every point in entry.points { @has_lock(point) }
-}
-
-fn Snapshot.has_lock(self, point: Str) -> Bool {
-  @locks.get(point) is some(tags) and not tags.is_empty()
-}
-
-pub fn Register.snapshot(self) -> Snapshot {
-  claim result.is_of(self) and result.keeps_rules()
-
-  Snapshot {
-    plant: @plant.memory(),
-    locks: @locks.by_point,
-    verified: @verified,
-    entries: @entries,
-    last_number: @last_number,
-  }
-}
-
-// Gives what the saved register would have become, had it observed these reports.
-pub fn Register.restore(saved: Snapshot, reports: [Report]) -> Register {
-  proved require saved.keeps_rules()
-  claim result.plant.reflects(reports)
-  claim every earlier: Register {
-    if saved.is_of(earlier) { result.has_observed(earlier, reports) }
+  proved require every point in verified { locks.has_lock(point) }
+  claim identical(result.plant, plant) and identical(result.locks, locks)
+  claim result.last_number == last_number
+  claim permits.are_reviewed(old entries, result.entries, plant, result.verified)
+  claim every point: Text {
+    result.verified.has(point)
+      == ((old verified).has(point) and plant.is_point(point) and not plant.is_source(point))
   }
 
-  restored = Plant.restore(saved.plant, reports)
-  var verified = copy saved.verified, entries = copy saved.entries
-  review(edit verified, edit entries, restored)
-  prove every point: Text {
-    verified.has(point)
-      == (saved.verified.has(point) and restored.is_point(point) and not restored.is_source(point))
-  }
-
-  Register {
-    plant: restored,
-    locks: Locks(saved.locks),
-    verified,
-    entries,
-    last_number: saved.last_number,
-  }
+  review(edit verified, edit entries, plant)
+  Register { plant, locks, verified, entries, last_number }
 }
 
 // Takes in the latest report of every controller.
@@ -484,25 +420,4 @@ pub proof fn live_equipment_has_no_active_permit(register: Register) {
   claim every entry in register.entries {
     if register.plant.found_live.has(entry.equipment) { entry.suspension is not none }
   }
-}
-
-pub spec fn Snapshot.is_of(self, register: Register) -> Bool {
-  @plant.links == register.plant.links
-    and @plant.neighbors == register.plant.neighbors
-    and @plant.found_live == register.plant.found_live
-    and @plant.known_sources == register.plant.known_sources
-    and @locks == register.locks.by_point
-    and @verified == register.verified
-    and @entries == register.entries
-    and @last_number == register.last_number
-}
-
-// The prover has to be shown, field by field, that `==` on Maps and Sets is transitive.
-pub proof fn equal_snapshots_are_of_the_same(a: Snapshot, b: Snapshot, register: Register) {
-  require a == b and b.is_of(register)
-  claim a.is_of(register)
-
-  prove a.plant.neighbors == register.plant.neighbors
-  prove a.locks == register.locks.by_point
-  prove a.entries == register.entries
 }

@@ -1,7 +1,7 @@
 import ./plant { chain, dead }
 
 // A pump with a supply of power, through two breakers in a row, and a supply of water.
-fn station() -> Report {
+pub fn station() -> Report {
   Report {
     parts: [
       dead("grid", :source),
@@ -15,20 +15,20 @@ fn station() -> Report {
   }
 }
 
-fn energized(name: Str) -> List<Report> {
+pub fn energized(name: Str) -> List<Report> {
   var report = station()
   for edit part in report.parts { part.is_energized = part.name == name }
   [report]
 }
 
-fn without(name: Str) -> List<Report> {
+pub fn without(name: Str) -> List<Report> {
   var report = station()
   report.parts.retain(part => part.name != name)
   report.links.retain(link => link.from != name and link.to != name)
   [report]
 }
 
-fn isolated_at(points: [Str]) -> Register {
+pub fn isolated_at(points: [Str]) -> Register {
   var register = Register([station()])
   for point in points {
     register.apply_lock(point, "ana")
@@ -175,50 +175,4 @@ test "only a dead test clears a live one" {
   register.apply_lock("feeder", "ana")
   register.record_dead("feeder")
   expect register.issue("pump") succeeds
-}
-
-fn restored(register: Register, reports: [Report]) -> Register {
-  saved = bytes.try_decode<Snapshot>(bytes.encode(register.snapshot())) else panic("it reads back")
-  Register.restore(saved, reports)
-}
-
-test "a restored register is what the saved one becomes on the same reports" {
-  var register = isolated_at(["main", "feeder", "inlet"])
-  register.close(register.issue("pump"))
-  _ = register.issue("pump")
-  register.record_live("main")
-  reports = each([station()].list(), energized("feeder"), without("inlet"), without("pump"))
-
-  again = restored(register, reports)
-  register.observe(reports)
-  expect again == register
-}
-
-test "a restored register names the same open path, even after a link was confirmed gone" {
-  supplies = ["north", "east", "west"].flat_map(name => chain([name, "pump"]))
-  var register = Register([Report { parts: [], links: supplies }])
-  reports = [Report { parts: [dead("pump", :equipment)], links: [] }]
-  register.observe(reports)
-  register.confirm_link_gone("north", "pump", reports)
-
-  var again = restored(register, reports)
-  expect register.issue("pump") fails :not_isolated(["west", "pump"])
-  expect again.issue("pump") fails :not_isolated(["west", "pump"])
-}
-
-test "a snapshot isn't sound if it lacks a lock, or could give a number twice" {
-  var register = isolated_at(["main", "feeder", "inlet"])
-  for _ in 0..2 { _ = register.issue("pump") }
-  register.record_live("feeder")
-  var saved = register.snapshot()
-  expect saved.is_sound()
-
-  match each(0..4) {
-    0 => _ = saved.locks.swap_remove("feeder")
-    1 => _ = saved.locks.swap_remove("main")
-    2 => saved.entries.reverse()
-    else => saved.last_number = 1
-  }
-
-  expect not saved.is_sound()
 }

@@ -79,32 +79,13 @@ pub unique type StoredTracker { pub readonly tracker: Tracker, saver: Saver }
     @tracker.reports == old @tracker.reports
   }
 
-// All that a tracker's later answers depend on, apart from its id, which is in the stamp.
-data Contents { controllers: List<Text>, reports: List<Report>, register: Snapshot }
-  where reports.size == controllers.size
-
-Contents is Bytes {
-  is_saved = true
-  version = 2
-
-  fn upgrade(take old: ContentsV1) -> Contents {
-    var snapshot = take old.register
-    snapshot.add_sources(old.reports)
-    Contents { controllers: old.controllers, reports: old.reports, register: snapshot }
-  }
-}
-
-// Its register has no list of known sources, so those in its reports are all that's known.
-data ContentsV1 is Bytes { controllers: List<Text>, reports: List<Report>, register: Snapshot }
-  where reports.size == controllers.size
-
 fn contents_of(tracker: Tracker) -> List<u8> {
   claim describes(result, tracker)
 
   bytes.encode(Contents {
     controllers: tracker.controllers,
     reports: tracker.reports,
-    register: tracker.register.snapshot(),
+    register: Snapshot.of(tracker.register),
   })
 }
 
@@ -186,15 +167,15 @@ fn starting_point(found: [u8]?) -> (Stamp, Contents) fails Refusal {
   saved = found
     else return (
       Stamp { tracker_id: uuid.v4(Random.bytes(16)), start: 1, save: 0 },
-      Contents { controllers: [], reports: [], register: Register([]).snapshot() },
+      Contents { controllers: [], reports: [], register: Snapshot.of(Register([])) },
     )
 
   record = records.read(saved) else fail :damaged_record
   contents = bytes.try_decode<Contents>(record.contents) else fail :damaged_record
   prove every other: Contents, earlier: Tracker {
-    if bytes.spells(record.contents, other) and other.is_of(earlier) { contents.is_of(earlier) }
+    if bytes.spells(record.contents, other) and earlier.is_in(other) { earlier.is_in(contents) }
   } by {
-    register.equal_snapshots_are_of_the_same(contents.register, other.register, earlier.register)
+    equal_snapshots_are_of_the_same(contents.register, other.register, earlier.register)
   }
 
   if not contents.register.is_sound() { fail :damaged_record }
@@ -245,15 +226,9 @@ fn resume(id: Uuid, saved: Contents, controllers: [Str], answers: [Controllers.r
   }
 
   if not silent.is_empty() { fail :no_answer(silent) }
-  restored = Register.restore(saved.register, reports)
+  restored = saved.register.restore(reports)
   proof register.live_equipment_has_no_active_permit(restored)
   Tracker { id, controllers: controllers.map(name => Text(name)), register: restored, reports }
-}
-
-// A controller that's named twice has two reports, so its own place is tried first.
-fn Contents.last_report(self, controller: Str, at: Size) -> read Report? {
-  if @controllers.get(at) == controller { return @reports[at] }
-  @reports[try @controllers.find_last_where(name => name == controller)]
 }
 
 // A reading takes effect even if it can't be saved.
@@ -439,14 +414,14 @@ inline fn if_saved<T: Owned>(
 
 spec fn StoredTracker.is_saved(self) -> Bool { @saver.contents is not none }
 
-spec fn Contents.is_of(self, tracker: Tracker) -> Bool {
-  @controllers == tracker.controllers
-    and @reports == tracker.reports
-    and @register.is_of(tracker.register)
+spec fn Tracker.is_in(self, contents: Contents) -> Bool {
+  contents.controllers == @controllers
+    and contents.reports == @reports
+    and contents.register.is_of(@register)
 }
 
 spec fn describes(encoded: [u8], tracker: Tracker) -> Bool {
-  any contents: Contents { bytes.spells(encoded, contents) and contents.is_of(tracker) }
+  any contents: Contents { bytes.spells(encoded, contents) and tracker.is_in(contents) }
 }
 
 spec fn is_record_of(saved: [u8], tracker: Tracker) -> Bool {
@@ -484,7 +459,7 @@ spec fn has_given(controller: Str, answer: Controllers.read) -> Bool {
 spec fn starts_from(found: [u8]?, stamp: Stamp, contents: Contents) -> Bool {
   every earlier: Tracker {
     if found is some(record) and is_record_of(record, earlier) {
-      stamp.tracker_id == earlier.id and contents.is_of(earlier)
+      stamp.tracker_id == earlier.id and earlier.is_in(contents)
     }
   }
 }
