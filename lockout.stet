@@ -5,7 +5,7 @@ pub module
 // A panic would lose the record of every lock and permit.
 must only panic explicitly
 
-part src/stored
+part src/start, src/stored
 
 import bytes
 import uuid { Uuid }
