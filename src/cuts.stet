@@ -187,6 +187,8 @@ pub spec fn are_nearest(
   }
 }
 
+// Unlike `reach.is_near`, it stops at a start that's an isolation, as `examine` does. Every path to
+// that start crosses it, so it's the only isolation that a cut needs.
 spec fn is_reachable(plant: Plant, isolations: Set<Text>, equipment: Str, name: Str) -> Bool {
   any route: List<Text> {
     is_clear_route(plant, isolations, equipment, route) and route[route.size - 1] == name

@@ -22,7 +22,7 @@ pub fn parts_near(plant: Plant, isolations: Set<Text>, starts: Set<Text>) -> Set
     decreases queue.size + cuts.count_unseen(linked, found)
     invariant found.has_all(starts)
     invariant every other in found { is_near_any(plant, isolations, starts, other) }
-    invariant every other in queue { found.has(other) and is_passed(isolations, starts, other) }
+    invariant every other in queue { found.has(other) and can_pass(isolations, starts, other) }
     invariant every other in found {
       queue.has(other) or is_finished(plant, isolations, starts, found, other)
     }
@@ -50,7 +50,7 @@ pub fn parts_near(plant: Plant, isolations: Set<Text>, starts: Set<Text>) -> Set
           or (neighbors.has(other) and (isolations.has(other) or queue.has(other)))
       }
 
-      invariant every other in queue { found.has(other) and is_passed(isolations, starts, other) }
+      invariant every other in queue { found.has(other) and can_pass(isolations, starts, other) }
 
       spec without = found
       if found.add(neighbor) and not isolations.has(neighbor) { queue.push(neighbor) }
@@ -85,6 +85,10 @@ pub spec fn is_near_any(plant: Plant, isolations: Set<Text>, starts: Set<Text>, 
 
 // Some route joins the two, with no isolation between its ends. Links go both ways, so it doesn't
 // matter which is the start.
+//
+// Unlike `cuts.is_reachable`, it goes on from a start that's an isolation. A release asks what's
+// near a verified point, and a suspended permit's equipment mustn't shield its own crew if it's
+// later verified as a point.
 pub spec fn is_near(plant: Plant, isolations: Set<Text>, start: Str, end: Str) -> Bool {
   any route: Route { leads(route, plant, isolations, start, end) }
 }
@@ -98,16 +102,12 @@ spec fn leads(route: Route, plant: Plant, isolations: Set<Text>, start: Str, end
 
 spec fn is_route(plant: Plant, isolations: Set<Text>, start: Str, route: [Text]) -> Bool {
   route.size > 0 and route[0] == start and every i in 1..route.size {
-    plant.is_linked(route[i - 1], route[i]) and can_pass(isolations, start, route[i - 1])
+    plant.is_linked(route[i - 1], route[i]) and (i == 1 or not isolations.has(route[i - 1]))
   }
 }
 
-spec fn can_pass(isolations: Set<Text>, start: Str, name: Str) -> Bool {
-  name == start or not isolations.has(name)
-}
-
 // The search goes on beyond this part, once it's found.
-spec fn is_passed(isolations: Set<Text>, starts: Set<Text>, name: Str) -> Bool {
+spec fn can_pass(isolations: Set<Text>, starts: Set<Text>, name: Str) -> Bool {
   starts.has(name) or not isolations.has(name)
 }
 
@@ -119,7 +119,7 @@ spec fn is_finished(
   found: Set<Text>,
   name: Str,
 ) -> Bool {
-  not is_passed(isolations, starts, name) or every other: Text {
+  not can_pass(isolations, starts, name) or every other: Text {
     if plant.is_linked(name, other) { found.has(other) }
   }
 }
@@ -131,7 +131,7 @@ proof fn next_is_near(
   name: Str,
   next: Text,
 ) {
-  require is_near_any(plant, isolations, starts, name) and is_passed(isolations, starts, name)
+  require is_near_any(plant, isolations, starts, name) and can_pass(isolations, starts, name)
   require plant.is_linked(name, next)
   claim is_near_any(plant, isolations, starts, next)
 
@@ -190,7 +190,7 @@ proof fn route_leads_back(
 
   if route[step] == start {
     prove leads(Route { names: [route[step]] }, plant, isolations, route[step], start)
-  } else if route[step - 1] == start {
+  } else if step == 1 {
     prove leads(
       Route { names: [route[step], route[step - 1]] },
       plant,
