@@ -1,10 +1,8 @@
-// What's recorded of an open permit, and the rules for when it has to be suspended and which locks
-// it holds.
+// What's recorded of an open permit, and the rules for when it has to be suspended.
 
 import bytes { Bytes }
 import ./cuts
 import ./plant { Plant }
-import ./reach
 import ./surveys { Survey }
 
 // `bypassed` holds a path from a source to the equipment that crosses none of the permit's points.
@@ -68,74 +66,6 @@ internal fn suspend_unprotected(edit entries: List<Entry>, plant: Plant, verifie
       entries[at].suspension = entries[at].hazard(edit survey, verified)
     }
   }
-}
-
-// Whether the permit keeps every lock on this point from coming off. Once it's suspended, its own
-// points may no longer be what protects its crew, so it holds the locks on everything up to and
-// including the nearest verified points.
-pub spec fn holds(entry: Entry, point: Str, plant: Plant, verified: Set<Text>) -> Bool {
-  entry.points.has(point)
-    or (entry.suspension is not none and reach.is_near(plant, verified, point, entry.equipment))
-}
-
-// The numbers of the permits that hold the point. It searches from the point, so that one search
-// serves all the suspended permits.
-internal fn holders(entries: [Entry], point: Str, plant: Plant, verified: Set<Text>) -> List<Int> {
-  claim result
-    == entries.filter(entry => holds(entry, point, plant, verified)).map(entry => entry.number)
-
-  // An unverified point is often open to the whole plant, so it's cheaper to start from the crews.
-  needs_search = entries.any(entry => entry.suspension is not none)
-    and (verified.has(point) or near_suspended(entries, plant, verified).has(point))
-  near = if needs_search {
-    reach.parts_near(plant, verified, Set.of([Text(point)]))
-  } else {
-    Set<Text>()
-  }
-
-  entries
-    .filter(
-      entry => entry.points.has(point)
-        or (entry.suspension is not none and near.has(entry.equipment))
-    )
-    .map(entry => entry.number)
-}
-
-// Every part whose locks some permit holds. One search serves any number of points.
-internal fn held_points(entries: [Entry], plant: Plant, verified: Set<Text>) -> Set<Text> {
-  claim every point: Text {
-    result.has(point) == any entry in entries { holds(entry, point, plant, verified) }
-  }
-
-  var held = near_suspended(entries, plant, verified)
-  spec near = held
-  for at, entry in entries {
-    invariant every point: Text {
-      held.has(point) == (near.has(point) or any i in 0..at { entries[i].points.has(point) })
-    }
-
-    held.add_all(entry.points)
-  }
-
-  held
-}
-
-// Searches from all the suspended permits' equipment at once.
-fn near_suspended(entries: [Entry], plant: Plant, verified: Set<Text>) -> Set<Text> {
-  claim every name: Text {
-    result.has(name) == any entry in entries {
-      entry.suspension is not none and reach.is_near(plant, verified, name, entry.equipment)
-    }
-  }
-
-  prove every a: Text, b: Text {
-    if reach.is_near(plant, verified, a, b) { reach.is_near(plant, verified, b, a) }
-  } by {
-    reach.nearness_goes_both_ways(plant, verified, a, b)
-  }
-
-  suspended = entries.filter(entry => entry.suspension is not none)
-  reach.parts_near(plant, verified, Set.of(suspended.map(entry => entry.equipment)))
 }
 
 // The same permits are open, and the only ones that are still active are those that are protected.

@@ -2,6 +2,7 @@
 // ports.
 
 import ./cuts
+import ./holds
 import ./locks { Locks }
 import ./permits { Entry }
 import ./plant { Plant }
@@ -197,9 +198,9 @@ pub fn Register.release_lock(edit self, point: Str, tag: Str) fails Refusal {
   }
 
   if not @is_locked_by(point, tag) { fail :no_such_lock(point, tag) }
-  holders = permits.holders(@entries, point, @plant, @verified)
-  if not holders.is_empty() { fail :lock_in_use(point, holders) }
 
+  // An unverified point is often open to the whole plant, so it's cheaper to start from the crews.
+  @refuse_if_held([point], search_from: if @verified.has(point) { :points } else { :crews })
   @locks.remove(point, tag)
   if not @locks.has_lock(point) { _ = @verified.swap_remove(point) }
 
@@ -240,13 +241,7 @@ pub fn Register.hand_over(edit self, outgoing: Str, incoming: Str) -> List<Text>
 
   // A spare lock comes off, and a permit holds it like any other.
   spares = points.filter(point => @is_locked_by(point, incoming))
-  if not spares.is_empty() {
-    held = permits.held_points(@entries, @plant, @verified)
-    if spares.first_where(point => held.has(point)) is some(point) {
-      fail :lock_in_use(point, permits.holders(@entries, point, @plant, @verified))
-    }
-  }
-
+  if not spares.is_empty() { @refuse_if_held(spares, search_from: :crews) }
   @locks.retag(points, outgoing, incoming)
 
   // A point that had the outgoing tag is now locked by the incoming one.
@@ -256,6 +251,14 @@ pub fn Register.hand_over(edit self, outgoing: Str, incoming: Str) -> List<Text>
   }
 
   points
+}
+
+fn Register.refuse_if_held(self, points: [Text], search_from: holds.End) fails Refusal {
+  claim succeeds == every point in points { not @is_held(point) }
+
+  if holds.first_among(points, @entries, @plant, @verified, search_from) is some(hold) {
+    fail :lock_in_use(hold.point, hold.permit_numbers)
+  }
 }
 
 // Returns the new permit's number.
@@ -305,7 +308,7 @@ pub spec fn Register.is_locked(self, point: Str) -> Bool {
 }
 
 pub spec fn Register.is_held(self, point: Str) -> Bool {
-  any entry in @entries { permits.holds(entry, point, @plant, @verified) }
+  holds.is_held(point, @entries, @plant, @verified)
 }
 
 // Each lock that could be reached from a suspended permit's equipment, without passing a verified
