@@ -215,8 +215,7 @@ pub fn Tracker.confirm_link_gone(edit self, from: Str, to: Str) fails Refusal us
   spec before = old @register.plant
 
   claim @has_read(old @reports)
-  claim succeeds
-    == (all_answered() and before.is_linked(from, to) and not is_reported_link(@reports, from, to))
+  claim succeeds == (all_answered() and (old @register).can_confirm_gone(from, to, @reports))
 
   // The reading comes first, and acts as any other does. Then just this one link is removed.
   claim any as_read: plant.Plant {
@@ -240,8 +239,7 @@ pub fn Tracker.confirm_link_gone(edit self, from: Str, to: Str) fails Refusal us
 
 // The tag tells this lock from any others on the same point.
 pub fn Tracker.apply_lock(edit self, point: Str, tag: Str) fails Refusal {
-  claim succeeds
-    == (@register.plant.is_point(point) and not (old @register).is_locked_by(point, tag))
+  claim succeeds == (old @register).can_lock(point, tag)
   claim every p: Text, t: Text {
     @register.is_locked_by(p, t)
       == ((old @register).is_locked_by(p, t) or (succeeds and p == point and t == tag))
@@ -254,8 +252,7 @@ pub fn Tracker.apply_lock(edit self, point: Str, tag: Str) fails Refusal {
 // holds every locked point that can be reached from its equipment without passing a verified one.
 // It reads no controller.
 pub fn Tracker.release_lock(edit self, point: Str, tag: Str) fails Refusal {
-  claim succeeds
-    == ((old @register).is_locked_by(point, tag) and not (old @register).is_held(point))
+  claim succeeds == (old @register).can_release(point, tag)
   claim every p: Text, t: Text {
     @register.is_locked_by(p, t)
       == ((old @register).is_locked_by(p, t) and not (succeeds and p == point and t == tag))
@@ -316,11 +313,7 @@ pub fn Tracker.record_dead(edit self, part: Str) fails Refusal uses Controllers 
   spec found_live = old @register.plant.found_live
 
   claim @has_read(old @reports)
-  claim succeeds
-    == (all_answered()
-      and (@register.plant.equipment.has(part)
-        or (@register.plant.is_point(part) and @register.is_locked(part)))
-      and not @register.plant.energized.has(part))
+  claim succeeds == (all_answered() and @register.can_test_dead(part))
   claim every name: Text {
     @is_verified(name)
       == ((succeeds and name == part and @register.plant.is_point(part))
@@ -393,10 +386,7 @@ pub fn Tracker.record_live(edit self, part: Str) fails Refusal {
 // Reads every controller, and issues a permit if verified points cut every path to the equipment.
 pub fn Tracker.issue(edit self, equipment: Str) -> Permit fails Refusal uses Controllers {
   claim @has_read(old @reports)
-  claim succeeds
-    == (all_answered()
-      and @register.plant.equipment.has(equipment)
-      and cuts.is_cut(@register.plant, @register.verified, equipment))
+  claim succeeds == (all_answered() and @register.can_issue(equipment))
   claim if succeeds {
     @is_active(result) and @entry(result)?.equipment == equipment
   }
@@ -508,15 +498,12 @@ spec fn Tracker.has_read(self, earlier: [Report]) -> Bool {
   Controllers.read.calls.map(call => call.args.controller) == @controllers
     and earlier.size == @controllers.size
     and every i, call in Controllers.read.calls {
-      match call.result {
-        :report(report) => @reports[i] == report
-        :cut_short(:report(partial)) => is_union(@reports[i], earlier[i], partial)
-        else => @reports[i] == earlier[i]
-      }
+      has_taken_in(@reports[i], earlier[i], call.result)
     }
 }
 
-spec fn has_taken_in(latest: Report, earlier: Report, answer: Controllers.read) -> Bool {
+// The answer is none for a call that never returned.
+spec fn has_taken_in(latest: Report, earlier: Report, answer: Controllers.read?) -> Bool {
   match answer {
     :report(report) => latest == report
     :cut_short(:report(partial)) => is_union(latest, earlier, partial)

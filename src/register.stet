@@ -110,7 +110,7 @@ inline fn review(edit verified: Set<Text>, edit entries: List<Entry>, plant: Pla
 
 // Takes the latest reports, since a link that's still in one of them isn't gone.
 pub fn Register.confirm_link_gone(edit self, from: Str, to: Str, reports: [Report]) fails Refusal {
-  claim succeeds == ((old @plant).is_linked(from, to) and not is_reported_link(reports, from, to))
+  claim succeeds == (old self).can_confirm_gone(from, to, reports)
   claim if fails { identical(self, old self) }
   claim identical(self, Register { ..old self, plant: @plant })
   claim if succeeds { @plant.drops_link(old @plant, from, to) }
@@ -121,7 +121,7 @@ pub fn Register.confirm_link_gone(edit self, from: Str, to: Str, reports: [Repor
 }
 
 pub fn Register.apply_lock(edit self, point: Str, tag: Str) fails Refusal {
-  claim succeeds == (@plant.is_point(point) and not (old self).is_locked_by(point, tag))
+  claim succeeds == (old self).can_lock(point, tag)
   claim if fails { identical(self, old self) }
   claim identical(self, Register { ..old self, locks: @locks })
   claim if succeeds {
@@ -136,9 +136,7 @@ pub fn Register.apply_lock(edit self, point: Str, tag: Str) fails Refusal {
 }
 
 pub fn Register.record_dead(edit self, part: Str) fails Refusal {
-  claim succeeds
-    == ((@plant.equipment.has(part) or (@plant.is_point(part) and @locks.has_lock(part)))
-      and not @plant.energized.has(part))
+  claim succeeds == @can_test_dead(part)
   claim if fails { identical(self, old self) }
   claim identical(self, Register { ..old self, plant: @plant, verified: @verified })
   claim if succeeds { @plant.records_test(old @plant, part, false) }
@@ -180,7 +178,7 @@ pub fn Register.record_live(edit self, part: Str) fails Refusal {
 
 // Once its last lock is off, anyone can operate a point, so its test no longer counts.
 pub fn Register.release_lock(edit self, point: Str, tag: Str) fails Refusal {
-  claim succeeds == ((old self).is_locked_by(point, tag) and not (old self).is_held(point))
+  claim succeeds == (old self).can_release(point, tag)
   claim if fails { identical(self, old self) }
   claim identical(self, Register { ..old self, locks: @locks, verified: @verified })
   claim if succeeds {
@@ -263,7 +261,7 @@ fn Register.refuse_if_held(self, points: [Text], search_from: holds.End) fails R
 
 // Returns the new permit's number.
 pub fn Register.issue(edit self, equipment: Str) -> Int fails Refusal {
-  claim succeeds == (@plant.equipment.has(equipment) and cuts.is_cut(@plant, @verified, equipment))
+  claim succeeds == @can_issue(equipment)
   claim if fails { identical(self, old self) }
   claim identical(self, Register { ..old self, entries: @entries, last_number: @last_number })
   claim if succeeds {
@@ -311,6 +309,44 @@ pub spec fn Register.is_held(self, point: Str) -> Bool {
   holds.is_held(point, @entries, @plant, @verified)
 }
 
+// These say when each change is accepted. Both kinds of tracker word their claims with them, and
+// add only that the controllers answered and that the change was saved. The code never calls them.
+
+pub spec fn Register.can_lock(self, point: Str, tag: Str) -> Bool {
+  @plant.is_point(point) and not @is_locked_by(point, tag)
+}
+
+pub spec fn Register.can_release(self, point: Str, tag: Str) -> Bool {
+  @is_locked_by(point, tag) and not @is_held(point)
+}
+
+// The tags differ, the outgoing one has a lock, and no permit holds a spare one.
+pub spec fn Register.can_hand_over(self, outgoing: Str, incoming: Str) -> Bool {
+  outgoing != incoming
+    and (any point: Text { @is_locked_by(point, outgoing) })
+    and every point: Text {
+      not (@is_locked_by(point, outgoing) and @is_locked_by(point, incoming) and @is_held(point))
+    }
+}
+
+// It's equipment or a locked point, and isn't reported as energized or as a source.
+pub spec fn Register.can_test_dead(self, part: Str) -> Bool {
+  (@plant.equipment.has(part) or (@plant.is_point(part) and @is_locked(part)))
+    and not @plant.energized.has(part)
+}
+
+// The link counts, and is in none of the latest reports.
+pub spec fn Register.can_confirm_gone(self, from: Str, to: Str, reports: [Report]) -> Bool {
+  @plant.is_linked(from, to) and not is_reported_link(reports, from, to)
+}
+
+// It's reported as equipment, and verified points cut every path to it.
+pub spec fn Register.can_issue(self, equipment: Str) -> Bool {
+  @plant.equipment.has(equipment) and cuts.is_cut(@plant, @verified, equipment)
+}
+
+// These say what a change does, and what it leaves alone.
+
 // Each lock that could be reached from a suspended permit's equipment, without passing a verified
 // point, is still on, or else one with a new tag has taken its place.
 pub spec fn Register.keeps_crews_locks(self, earlier: Register) -> Bool {
@@ -326,15 +362,6 @@ pub spec fn Register.keeps_crews_locks(self, earlier: Register) -> Bool {
       }
     }
   }
-}
-
-// The tags differ, the outgoing one has a lock, and no permit holds a spare one.
-pub spec fn Register.can_hand_over(self, outgoing: Str, incoming: Str) -> Bool {
-  outgoing != incoming
-    and (any point: Text { @is_locked_by(point, outgoing) })
-    and every point: Text {
-      not (@is_locked_by(point, outgoing) and @is_locked_by(point, incoming) and @is_held(point))
-    }
 }
 
 // The incoming tag is wherever either was, the outgoing one is nowhere, and the rest are unchanged.

@@ -104,8 +104,7 @@ pub fn StoredTracker.record_live(edit self, part: Str) fails Refusal uses Store 
 pub fn StoredTracker.apply_lock(edit self, point: Str, tag: Str) fails Refusal uses Store {
   spec before = old @tracker.register
 
-  claim succeeds
-    == (@is_saved() and before.plant.is_point(point) and not before.is_locked_by(point, tag))
+  claim succeeds == (@is_saved() and before.can_lock(point, tag))
   claim every p: Text, t: Text {
     @tracker.register.is_locked_by(p, t)
       == (before.is_locked_by(p, t) or (succeeds and p == point and t == tag))
@@ -117,7 +116,7 @@ pub fn StoredTracker.apply_lock(edit self, point: Str, tag: Str) fails Refusal u
 pub fn StoredTracker.release_lock(edit self, point: Str, tag: Str) fails Refusal uses Store {
   spec before = old @tracker.register
 
-  claim succeeds == (@is_saved() and before.is_locked_by(point, tag) and not before.is_held(point))
+  claim succeeds == (@is_saved() and before.can_release(point, tag))
   claim every p: Text, t: Text {
     @tracker.register.is_locked_by(p, t)
       == (before.is_locked_by(p, t) and not (succeeds and p == point and t == tag))
@@ -156,12 +155,7 @@ pub fn StoredTracker.hand_over(edit self, outgoing: Str, incoming: Str) -> List<
 }
 
 pub fn StoredTracker.record_dead(edit self, part: Str) fails Refusal uses Controllers, Store {
-  claim succeeds
-    == (@is_saved()
-      and all_answered()
-      and (@tracker.register.plant.equipment.has(part)
-        or (@tracker.register.plant.is_point(part) and @tracker.register.is_locked(part)))
-      and not @tracker.register.plant.energized.has(part))
+  claim succeeds == (@is_saved() and all_answered() and @tracker.register.can_test_dead(part))
   claim every name: Text {
     @tracker.is_verified(name)
       == ((succeeds and name == part and @tracker.register.plant.is_point(part))
@@ -183,16 +177,13 @@ pub fn StoredTracker.record_dead(edit self, part: Str) fails Refusal uses Contro
 
 pub fn StoredTracker.confirm_link_gone(edit self, from: Str, to: Str) fails Refusal
     uses Controllers, Store {
-  spec before = old @tracker.register.plant
+  spec before = old @tracker.register
 
   claim succeeds
-    == (@is_saved()
-      and all_answered()
-      and before.is_linked(from, to)
-      and not is_reported_link(@tracker.reports, from, to))
+    == (@is_saved() and all_answered() and before.can_confirm_gone(from, to, @tracker.reports))
   claim every a: Text, b: Text {
     @tracker.register.plant.is_linked(a, b)
-      == ((before.is_linked(a, b) or is_reported_link(@tracker.reports, a, b))
+      == ((before.plant.is_linked(a, b) or is_reported_link(@tracker.reports, a, b))
         and not (succeeds and ((a == from and b == to) or (a == to and b == from))))
   }
 
@@ -201,11 +192,7 @@ pub fn StoredTracker.confirm_link_gone(edit self, from: Str, to: Str) fails Refu
 
 pub fn StoredTracker.issue(edit self, equipment: Str) -> Permit fails Refusal
     uses Controllers, Store {
-  claim succeeds
-    == (@is_saved()
-      and all_answered()
-      and @tracker.register.plant.equipment.has(equipment)
-      and cuts.is_cut(@tracker.register.plant, @tracker.register.verified, equipment))
+  claim succeeds == (@is_saved() and all_answered() and @tracker.register.can_issue(equipment))
   claim if succeeds {
     @tracker.is_active(result) and @tracker.entry(result)?.equipment == equipment
   }
