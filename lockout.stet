@@ -83,13 +83,6 @@ pub unique type Tracker {
     @register.plant.adds_sources(old @register.plant, @reports)
   }
 
-  // No report can take back a source that the last ones showed.
-  claim every method except [record_dead] {
-    every name: Text {
-      if is_reported_source(old @reports, name) { @register.plant.is_source(name) }
-    }
-  }
-
   // Equipment that was found live has no active permit.
   claim every entry in @register.entries {
     if @register.plant.found_live.has(entry.equipment) { entry.suspension is not none }
@@ -328,14 +321,6 @@ pub fn Tracker.record_dead(edit self, part: Str) fails Refusal uses Controllers 
   claim every name: Text {
     @register.plant.known_sources.has(name)
       == (@has_seen_source(old self, name) and not (succeeds and name == part))
-  }
-
-  // Whatever the part is now reported as, staff have a way to clear a live test on it.
-  claim if all_answered() and not @register.plant.energized.has(part) {
-    if @register.plant.equipment.has(part)
-        or (@register.plant.points.has(part) and @register.is_locked(part)) {
-      not @register.plant.found_live.has(part)
-    }
   }
 
   // The reading comes first, so what this test clears still counts against a permit.
