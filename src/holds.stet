@@ -34,11 +34,16 @@ pub fn first_among(
 ) -> Hold? {
   claim (result is none) == every point in points { not is_held(point, entries, plant, verified) }
   claim if result is some(hold) {
-    hold.point == points.first_where(point => is_held(point, entries, plant, verified))
-      and hold.permit_numbers
-        == entries
-          .filter(entry => is_holder(entry, hold.point, plant, verified))
-          .map(entry => entry.number)
+    is_held(hold.point, entries, plant, verified) and any at, point in points {
+      point == hold.point and every i in 0..at { not is_held(points[i], entries, plant, verified) }
+    }
+  }
+
+  claim if result is some(hold) {
+    hold.permit_numbers
+      == entries
+        .filter(entry => is_holder(entry, hold.point, plant, verified))
+        .map(entry => entry.number)
   }
 
   has_crews = entries.any(entry => entry.suspension is not none)
@@ -49,26 +54,53 @@ pub fn first_among(
   has_many = points.size > 1
   relied_on = if has_many { points_relied_on(entries) } else { Set<Text>() }
 
-  for point in points {
+  for at, point in points {
+    invariant every i in 0..at { not is_held(points[i], entries, plant, verified) }
+
     needs_search = if starts_at_crews { near_crews.has(point) } else { has_crews }
     if has_many and not needs_search and not relied_on.has(point) { continue }
 
-    near = if needs_search {
-      reach.parts_near(plant, verified, Set.of([point]))
-    } else {
-      Set<Text>()
-    }
-
-    permit_numbers = entries
-      .filter(
-        entry => entry.points.has(point)
-          or (entry.suspension is not none and near.has(entry.equipment))
-      )
-      .map(entry => entry.number)
+    permit_numbers = holders(point, entries, plant, verified, needs_search)
     if not permit_numbers.is_empty() { return Hold { point, permit_numbers } }
   }
 
   none
+}
+
+// The search can be left out if no crew is near the point.
+fn holders(
+  point: Str,
+  entries: [Entry],
+  plant: Plant,
+  verified: Set<Text>,
+  needs_search: Bool,
+) -> List<Int> {
+  proved require needs_search or every entry in entries {
+    entry.suspension is none or not reach.is_near(plant, verified, point, entry.equipment)
+  }
+
+  claim result
+    == entries.filter(entry => is_holder(entry, point, plant, verified)).map(entry => entry.number)
+  claim result.is_empty() == not is_held(point, entries, plant, verified)
+
+  near = if needs_search {
+    reach.parts_near(plant, verified, Set.of([Text(point)]))
+  } else {
+    Set<Text>()
+  }
+
+  prove every entry in entries {
+    if entry.suspension is not none {
+      near.has(entry.equipment) == reach.is_near(plant, verified, point, entry.equipment)
+    }
+  }
+
+  entries
+    .filter(
+      entry => entry.points.has(point)
+        or (entry.suspension is not none and near.has(entry.equipment))
+    )
+    .map(entry => entry.number)
 }
 
 fn points_relied_on(entries: [Entry]) -> Set<Text> {
