@@ -37,6 +37,7 @@ release() {
   stet release main.stet
 }
 
+sed -e '1,/^```stet$/d' -e '/^```$/,$d' "$package/README.md" | release "README.md's first example"
 as_a_user demo/disk_store.stet > disk_store.stet
 as_a_user demo/main.stet | release "the demo"
 as_a_user tests/programs/every_call.stet | release "a program that makes every call"
