@@ -188,6 +188,8 @@ pub fn Tracker.refresh(edit self) fails Refusal uses Controllers {
   }
 
   @register.observe(@reports)
+
+  // This project's proof gets by without the lemma, but it steadies that of a user's release.
   proof register.live_equipment_has_no_active_permit(@register)
   if not silent.is_empty() { fail :no_answer(silent) }
 }

@@ -130,6 +130,7 @@ pub fn Snapshot.is_sound(self) -> Bool {
   claim result == @keeps_rules()
 
   for at, entry in @entries {
+    // Each entry so far is sound, so its number is above those of all the ones before it.
     invariant every i in 0..at { @has_sound_entry(i) }
 
     if entry.number > @last_number { return false }

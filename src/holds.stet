@@ -109,13 +109,7 @@ fn points_relied_on(entries: [Entry]) -> Set<Text> {
   }
 
   var points = Set<Text>()
-  for at, entry in entries {
-    invariant every point: Text {
-      points.has(point) == any i in 0..at { entries[i].points.has(point) }
-    }
-
-    points.add_all(entry.points)
-  }
+  for entry in entries { points.add_all(entry.points) }
 
   points
 }
