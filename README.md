@@ -64,7 +64,7 @@ Ship your program with `stet release`, which proves some of this package's claim
 ## A tracker's calls
 | Call | What it does |
 |-|-|
-| `Tracker(controllers)` | Starts a tracker for the plant that these controllers describe. |
+| `Tracker(controllers)` | Starts a tracker for the plant that these controllers describe. They all have to answer. |
 | `refresh()` | Reads every controller, and suspends the permits that are no longer protected. |
 | `apply_lock(point, tag)` | Records a lock. A point can have several, with different tags. |
 | `release_lock(point, tag)` | Takes one off, unless an open permit holds the point. A permit holds the points that it relies on, which were the nearest verified ones round its equipment when it was issued. A suspended one also holds every locked point, verified or not, that can now be reached from its equipment without passing a verified point. |
