@@ -47,8 +47,8 @@ pub Contents is Bytes {
 }
 
 // Version 1 differs only in lacking `Memory.known_sources`, so its fields are those of `Contents`.
-// It's a type of its own so that it goes through `upgrade`. saved/ has recorded that the two
-// versions share `Memory` and its default, so check takes parting them for a loss of data.
+// It's a type of its own so that it goes through `upgrade`. It can't have its own `Memory` too,
+// since saved/ records that both versions share that and its default, and check holds us to it.
 pub data ContentsV1 is Bytes { controllers: List<Text>, reports: List<Report>, register: Snapshot }
   where reports.size == controllers.size
 
